@@ -1,0 +1,113 @@
+// The snow on the hill, counted in whole units on a grid of cells. Other modules can only change it
+// through these methods, so the rules here hold whatever they do.
+
+pub const columns = 320
+pub const rows = 200
+pub const cell_count = columns * rows
+
+// Cells are numbered in rows, from the top left.
+pub type CellId = Int where 0 <= it < cell_count
+
+pub const full_finish = 1000
+pub type Finish = Int where 0 <= it <= full_finish
+
+// `loose` and `packed` are units of snow. Runners leave `polish` on it, and boots leave `tread`.
+pub data Cell { loose: Size, packed: Size, polish: Finish = 0, tread: Finish = 0 }
+
+pub fn Cell.units(self) -> Int { @loose + @packed }
+
+pub type Snow { pub readonly cells: List<Cell>, pub readonly fallen: Int }
+  where cells.size == cell_count
+  // Every unit that has ever fallen is still on the hill.
+  claim @cells.sum(cell => cell.loose + cell.packed) == @fallen
+
+// An even blanket of loose snow, on top of older snow that's packed.
+pub fn Snow.new(loose: u8, packed: u8) -> Snow {
+  claim result.fallen == (loose + packed) * cell_count
+
+  Snow {
+    cells: List.filled(cell_count, Cell { loose, packed }),
+    fallen: (Int(loose) + Int(packed)) * cell_count,
+  }
+}
+
+// Whether two states of the snow agree everywhere, apart from at most two cells.
+spec fn differs_only_at(before: Snow, after: Snow, first: CellId, second: CellId) -> Bool {
+  every at in 0..cell_count {
+    at == first or at == second or after.cells[at] == before.cells[at]
+  }
+}
+
+// One unit falls from the sky. This is the only way that snow is added.
+pub fn Snow.fall(edit self, at: CellId) {
+  claim @fallen == old @fallen + 1
+  claim @cells[at] == Cell { ..old @cells[at], loose: @cells[at].loose }
+  claim @cells[at].loose == old @cells[at].loose + 1
+  claim differs_only_at(old self, self, at, at)
+
+  @cells[at].loose += 1
+  @fallen += 1
+}
+
+// Moves `units` from one cell to another, or as many as there are. Loose snow goes first, and all
+// of it lands loose.
+pub fn Snow.push(edit self, from: CellId, to: CellId, units: Size) {
+  spec moved = if from == to { 0 } else { min(units, old @cells[from].units()) }
+
+  claim @fallen == old @fallen
+  claim @cells[from].units() == old @cells[from].units() - moved
+  claim @cells[to].loose == old @cells[to].loose + moved
+  claim @cells[to].packed == old @cells[to].packed
+  claim differs_only_at(old self, self, from, to)
+
+  if from == to { return }
+  loose = min(units, @cells[from].loose)
+  packed = min(units - loose, @cells[from].packed)
+  @cells[from].loose -= loose
+  @cells[from].packed -= packed
+  @cells[to].loose += loose + packed
+}
+
+// Presses `units` of a cell's loose snow into packed snow, or as many as there are.
+pub fn Snow.pack(edit self, at: CellId, units: Size) {
+  claim @fallen == old @fallen
+  claim @cells[at].units() == old @cells[at].units()
+  claim @cells[at].loose == max(old @cells[at].loose - units, 0)
+  claim differs_only_at(old self, self, at, at)
+
+  pressed = min(units, @cells[at].loose)
+  @cells[at].loose -= pressed
+  @cells[at].packed += pressed
+}
+
+// A runner polishes the snow, and smooths away some of its boot prints.
+pub fn Snow.polish(edit self, at: CellId, amount: Finish) {
+  claim @cells[at].polish == min(old @cells[at].polish + amount, full_finish)
+  claim @cells[at].tread <= old @cells[at].tread
+  claim @fallen == old @fallen and @cells[at].units() == old @cells[at].units()
+  claim differs_only_at(old self, self, at, at)
+
+  @cells[at].polish = min(@cells[at].polish + amount, full_finish)
+  @cells[at].tread = max(@cells[at].tread - amount, 0)
+}
+
+// A boot roughens the snow, and scuffs away some of its polish.
+pub fn Snow.roughen(edit self, at: CellId, amount: Finish) {
+  claim @cells[at].tread == min(old @cells[at].tread + amount, full_finish)
+  claim @cells[at].polish == max(old @cells[at].polish - amount, 0)
+  claim @fallen == old @fallen and @cells[at].units() == old @cells[at].units()
+  claim differs_only_at(old self, self, at, at)
+
+  @cells[at].tread = min(@cells[at].tread + amount, full_finish)
+  @cells[at].polish = max(@cells[at].polish - amount, 0)
+}
+
+// Weather wears away a share of both finishes, which is given in thousandths.
+pub fn Snow.fade(edit self, at: CellId, share: Finish) {
+  claim @cells[at].polish <= old @cells[at].polish and @cells[at].tread <= old @cells[at].tread
+  claim @fallen == old @fallen and @cells[at].units() == old @cells[at].units()
+  claim differs_only_at(old self, self, at, at)
+
+  @cells[at].polish = @cells[at].polish * (full_finish - share) / full_finish
+  @cells[at].tread = @cells[at].tread * (full_finish - share) / full_finish
+}

@@ -1,0 +1,26 @@
+test "a push takes the loose snow first, and digs into the packed snow for the rest" {
+  var snow = Snow.new(3, 10)
+  snow.push(0, 1, 5)
+  expect snow.cells[0] == Cell { loose: 0, packed: 8 }
+  expect snow.cells[1] == Cell { loose: 8, packed: 10 }
+}
+
+test "a push from bare ground moves nothing" {
+  var snow = Snow.new(1, 1)
+  snow.push(0, 1, 9)
+  snow.push(0, 2, 9)
+  expect snow.cells[..3].map(cell => cell.units()) == [0, 4, 2]
+}
+
+test "runners and boots undo each other's work" {
+  var snow = Snow.new(0, 10)
+  snow.polish(7, 500)
+  snow.roughen(7, 200)
+  expect (snow.cells[7].polish, snow.cells[7].tread) == (300, 200)
+
+  snow.polish(7, 900)
+  expect (snow.cells[7].polish, snow.cells[7].tread) == (1000, 0)
+
+  snow.fade(7, 250)
+  expect snow.cells[7].polish == 750
+}
