@@ -1,0 +1,40 @@
+// The runs' starts, along the brow of the hill. A run is only a place to push off from. Where it
+// goes from there is up to the slope, and to the grooves that earlier sleds have left.
+import shading { Vec2, vec2 }
+import ./hill { BowlId }
+import ./mind { RunId, run_count }
+
+const runs_per_bowl = run_count / hill.bowl_count
+const spacing: F32 = 12
+
+const names: [Literal; run_count] = [
+  "Teacup", "Mitten", "Duckling", "Snail Mail", "Marshmallow",
+  "Otter", "Ribbon", "Foxtrot", "Shoelace", "Magpie",
+  "Corkscrew", "Comet", "Dragon", "Thunder", "Icicle",
+  "Hare", "Whistler", "Pretzel", "Chimney", "Last Biscuit",
+]
+
+const starts: List<Vec2> = List.filled_by(run_count, run => {
+  x = hill.bowl_center(run / runs_per_bowl) + F32(run % runs_per_bowl - runs_per_bowl / 2) * spacing
+  vec2(x, hill.brow(x))
+})
+
+pub fn name(run: RunId) -> Str { names[run] }
+
+pub fn bowl(run: RunId) -> BowlId { run / runs_per_bowl }
+
+pub fn start(run: RunId) -> Vec2 { starts[run] }
+
+// Anyone in this patch, on the start or just below it, is in the way of the next sled.
+pub fn is_in_the_way(run: RunId, at: Vec2) -> Bool {
+  offset = at - start(run)
+  offset.x.abs() <= 3 and -0.4 <= offset.y <= 5.5
+}
+
+// Where the child who has `ahead` others in front of them stands. The line zigzags back from the
+// start, and a very long one bunches up at the end.
+pub fn place_in_line(run: RunId, ahead: Size) -> Vec2 {
+  along = F32(ahead)
+  back = 10 - 10 / (1 + along * 0.09)
+  start(run) + vec2((along * 0.45).sin() * min(along * 0.9, 4.6), -1.2 - back * 1.15)
+}
