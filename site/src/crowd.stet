@@ -1,0 +1,73 @@
+// Everyone on the hill. Other modules can only change a Crowd through these methods, so the rules
+// here hold whatever they do.
+import shading { Vec2 }
+import ./child { Child, Sled, SledKind }
+import ./mind { Mind, RunId }
+import ./runs
+
+pub type Crowd {
+  pub readonly children: List<Child> = [],
+  pub readonly arrived: Size = 0,
+  pub readonly gone_home: Size = 0,
+}
+  // Each child has the sled that they brought, and no two children have the same one.
+  claim every child in @children { child.sled.owner == child.number and child.number < @arrived }
+  claim every later in 0..@children.size {
+    every earlier in 0..later { @children[earlier].sled.owner < @children[later].sled.owner }
+  }
+  // Every sled that was ever brought is here with its child, or has gone home with them.
+  claim @children.size + @gone_home == @arrived
+
+pub fn Crowd.new() -> Crowd { Crowd {} }
+
+pub fn Crowd.admit(edit self, take mind: Mind, kind: SledKind, at: Vec2) {
+  claim @arrived == old @arrived + 1 and @gone_home == old @gone_home
+  claim identical(@children[..old @children.size], (old @children)[..])
+
+  @children.push(Child { number: @arrived, sled: Sled { owner: @arrived, kind }, mind, at })
+  @arrived += 1
+}
+
+// Takes out the children who have left the hill, and their sleds with them.
+pub fn Crowd.see_off(edit self) {
+  claim identical(@children, (old @children).filter(child => not child.is_gone()))
+
+  before = @children.size
+  @children.retain(child => not child.is_gone())
+  @gone_home += before - @children.size
+}
+
+// The position in `children` of the child who has this number, if they're still here.
+pub fn Crowd.find(self, number: Size) -> Size? {
+  index = @children.partition_point(child => child.number < number)
+  if @children.get(index)?.number == number { index } else { none }
+}
+
+pub fn Crowd.is_blocked(self, run: RunId) -> Bool {
+  @children.any(child => runs.is_in_the_way(run, child.at))
+}
+
+// Sends a child down a run, if they're ready and nobody is in the way. This is the only way that a
+// ride begins.
+pub fn Crowd.push_off(edit self, index: Size, run: RunId) -> Bool {
+  require index < @children.size
+  spec rider = old @children[index]
+  spec is_clear = every child in old @children { not runs.is_in_the_way(run, child.at) }
+
+  claim result == (rider.is_ready_for(run) and is_clear)
+  claim if result {
+    @children[index].is_riding() and rider.mind.beliefs[run].fright <= rider.mind.nerve
+  } else {
+    identical(self, old self)
+  }
+
+  claim @children.size == old @children.size
+  claim every other in 0..@children.size {
+    other == index or identical(@children[other], (old @children)[other])
+  }
+
+  if not @children[index].is_ready_for(run) or @is_blocked(run) { return false }
+  @children[index].at = runs.start(run)
+  @children[index].activity = :riding(run)
+  true
+}
