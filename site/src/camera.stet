@@ -1,0 +1,41 @@
+// The part of the hill that the window shows. Window positions are in CSS pixels.
+import shading { Camera2d, Vec2, vec2 }
+import extra/gestures { Motion }
+import extra/zoomable/zoom { Extent, Zoom }
+import ./hill
+
+pub const most_zoom = 8.0
+
+pub data Camera { zoom: Zoom = Zoom.new(), width: F64 = 960.0, height: F64 = 600.0 }
+
+// How many pixels one unit of the hill takes when all of it is shown.
+fn Camera.fit(self) -> F64 { min(@width / F64(hill.width), @height / F64(hill.height)) }
+
+pub fn Camera.resize(edit self, width: F64, height: F64) {
+  (@width, @height) = (max(width, 1.0), max(height, 1.0))
+  @follow(Motion { x: 0.0, y: 0.0 })
+}
+
+// Pans and zooms with a gesture.
+pub fn Camera.follow(edit self, motion: Motion) {
+  across = Extent.new(@width, F64(hill.width) * @fit())
+  down = Extent.new(@height, F64(hill.height) * @fit())
+  @zoom.follow(motion, across, down, most_zoom)
+}
+
+pub fn Camera.view(self) -> Camera2d {
+  size = vec2(F32(@width), F32(@height)) / F32(@fit() * @zoom.scale)
+  middle = vec2(F32(@zoom.x) * hill.width, F32(@zoom.y) * hill.height)
+  Camera2d { top_left: middle - size / 2, size }
+}
+
+pub fn Camera.place_under(self, x: F64, y: F64) -> Vec2 {
+  @view().top_left + vec2(F32(x / @width), F32(y / @height)) * @view().size
+}
+
+test "the whole hill shows at first, in the middle of a wide window" {
+  var camera = Camera {}
+  camera.resize(1000.0, 400.0)
+  expect camera.view() == Camera2d { top_left: vec2(-90, 0), size: vec2(500, 200) }
+  expect camera.place_under(500.0, 100.0) == vec2(160, 50)
+}

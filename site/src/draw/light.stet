@@ -1,0 +1,110 @@
+// The light at each hour. Everything is colored by it, which makes the parts look like one place.
+import shading { Rgb, Vec2, Vec3, rgb, saturate, smoothstep, srgb, tanh, vec2, vec3 }
+
+// `direct` comes from the sun or the moon, and `ambient` from the whole sky. `ice` is what polished
+// snow reflects.
+pub data Palette { direct: Rgb, ambient: Rgb, zenith: Rgb, horizon: Rgb, ice: Rgb }
+pub Palette is vector
+
+const dawn = Palette {
+  direct: rgb(0.62, 0.36, 0.22),
+  ambient: rgb(0.36, 0.42, 0.64),
+  zenith: srgb(0x6f8fd0),
+  horizon: srgb(0xffd2b0),
+  ice: rgb(0.2, 0.42, 0.8),
+}
+
+const noon = Palette {
+  direct: rgb(0.62, 0.49, 0.3),
+  ambient: rgb(0.36, 0.49, 0.74),
+  zenith: srgb(0x4f9be6),
+  horizon: srgb(0xcfe8fa),
+  ice: rgb(0.1, 0.46, 0.82),
+}
+
+const sunset = Palette {
+  direct: rgb(0.62, 0.26, 0.13),
+  ambient: rgb(0.17, 0.18, 0.38),
+  zenith: srgb(0x4f5aa8),
+  horizon: srgb(0xffb070),
+  ice: rgb(1.7, 0.85, 0.24),
+}
+
+const dusk = Palette {
+  direct: rgb(0.13, 0.06, 0.1),
+  ambient: rgb(0.055, 0.07, 0.2),
+  zenith: srgb(0x1f2562),
+  horizon: srgb(0xe8767c),
+  ice: rgb(1.5, 0.62, 0.25),
+}
+
+const night = Palette {
+  direct: rgb(0.05, 0.08, 0.13),
+  ambient: rgb(0.02, 0.035, 0.1),
+  zenith: srgb(0x070c26),
+  horizon: srgb(0x24376a),
+  ice: rgb(0.22, 0.62, 0.85),
+}
+
+const palettes: [(F32, Palette); _] = [
+  (8, dawn),
+  (10, noon),
+  (14, noon),
+  (16.3, sunset),
+  (17.5, dusk),
+  (19.2, night),
+  (29, night),
+  (32, dawn),
+]
+
+// `sun` and `moon` are places in the sky. `toward` points from the snow to whichever is lighting
+// it, and `shadow` is where the top of something one unit tall casts its shadow. `darkness` runs
+// from 0 to 1, and `seconds` is for whatever flickers or drifts.
+pub data Light {
+  palette: Palette,
+  sun: Vec2,
+  moon: Vec2,
+  toward: Vec3,
+  shadow: Vec2,
+  darkness: F32,
+  seconds: F32,
+}
+
+pub fn Light.new(hour: F32, seconds: F32) -> Light {
+  // The sun rises on the right, and sets behind the hill's low shoulder on the left.
+  progress = ((if hour > 26 { hour - 24 } else { hour }) - 12.4) / 4.7
+  lowness = min(progress * progress, 1)
+  side = (-progress * 2 - 0.6).clamp(-1, 1) * smoothstep(26, 22, hour) + smoothstep(22, 26, hour)
+  moonrise = (hour - 17) / 15
+  Light {
+    palette: palette_at(hour),
+    sun: vec2(185 - progress * 150, 4 + progress * progress * 68),
+    moon: vec2(300 - moonrise * 220, 22 - moonrise * (1 - moonrise) * 40),
+    toward: vec3(side * 0.85, -0.1, 0.75 - lowness * 0.3).normalize_or_zero(),
+    shadow: vec2(-side, 0.5) * (0.55 + lowness * 0.75),
+    darkness: smoothstep(15.6, 17.8, hour) * smoothstep(32, 29.5, hour),
+    seconds,
+  }
+}
+
+fn palette_at(hour: F32) -> Palette {
+  next = (palettes.find_where(((from, _)) => from > hour) else palettes.size - 1).clamp(1, 7)
+  ((from, earlier), (to, later)) = (palettes[next - 1], palettes[next])
+  earlier + (later - earlier) * smoothstep(from, to, hour)
+}
+
+// The light on a surface that gets this share of the direct light.
+pub fn Light.on(self, exposure: F32) -> Rgb { @palette.ambient + @palette.direct * exposure }
+
+// Leaves most colors as they are, and lets the brightest fade gently to white.
+pub fn develop(color: Rgb) -> Rgb {
+  color.map(amount => min(amount, 0.75) + tanh(saturate((amount - 0.75) / 2) * 8) * 0.25)
+}
+
+test "the light never jumps, even from one day to the next" {
+  for step in 0..2400 {
+    (now, next) = (8 + F32(step) / 100, 8 + F32((step + 1) % 2400) / 100)
+    (a, b) = (Light.new(now, 0), Light.new(next, 0))
+    expect (a.on(1).r - b.on(1).r).abs() < 0.02 and (a.shadow - b.shadow).length() < 0.05
+  }
+}
