@@ -1,6 +1,9 @@
 // One child, and the sled that they brought.
 import shading { Vec2, vec2 }
+import ./day
+import ./hill
 import ./mind { Mind, RunId }
+import ./ride { Ride }
 import ./runs
 
 // A toboggan is steady, a flyer's steel runners are fast, and a saucer goes where it likes.
@@ -14,17 +17,21 @@ pub table SledKind | label: Str | friction: F32 | grip: F32 {
 // always under its child or on the end of their rope.
 pub data Sled { owner: Size, kind: SledKind }
 
-pub type Activity = pondering | climbing | queueing | riding(RunId) | gone
+// `heading` is the way that the child last moved, and always has a length of 1.
+pub data Body { at: Vec2, velocity: Vec2 = Vec2.zero(), heading: Vec2 = vec2(0, 1) }
+
+// Moves at the present velocity for one tick, and stops short at the edge of the world.
+pub fn Body.advance(edit self) {
+  wanted = @at + @velocity * day.tick_seconds
+  @at = hill.confine(wanted)
+  if @velocity.normalize() is some(heading) { @heading = heading }
+  if @at != wanted { @velocity *= 0.5 }
+}
+
+pub type Activity = pondering | climbing | queueing | riding(Ride) | gone
 
 // Children are numbered in the order that they arrive.
-pub data Child {
-  number: Size,
-  sled: Sled,
-  mind: Mind,
-  at: Vec2,
-  velocity: Vec2 = Vec2.zero(),
-  activity: Activity = :pondering,
-}
+pub data Child { number: Size, sled: Sled, mind: Mind, body: Body, activity: Activity = :pondering }
 
 pub fn Child.is_riding(self) -> Bool { @activity is :riding(_) }
 
@@ -34,5 +41,5 @@ pub fn Child.is_gone(self) -> Bool { @activity is :gone }
 pub fn Child.is_ready_for(self, run: RunId) -> Bool {
   @activity is :queueing
     and @mind.choice == run
-    and (@at - runs.place_in_line(run, 0)).length_squared() < 0.3
+    and (@body.at - runs.place_in_line(run, 0)).length_squared() < 0.3
 }

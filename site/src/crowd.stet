@@ -1,8 +1,9 @@
 // Everyone on the hill. Other modules can only change a Crowd through these methods, so the rules
 // here hold whatever they do.
 import shading { Vec2 }
-import ./child { Child, Sled, SledKind }
+import ./child { Body, Child, Sled, SledKind }
 import ./mind { Mind, RunId }
+import ./ride { Ride }
 import ./runs
 
 pub type Crowd {
@@ -24,7 +25,13 @@ pub fn Crowd.admit(edit self, take mind: Mind, kind: SledKind, at: Vec2) {
   claim @arrived == old @arrived + 1 and @gone_home == old @gone_home
   claim identical(@children[..old @children.size], (old @children)[..])
 
-  @children.push(Child { number: @arrived, sled: Sled { owner: @arrived, kind }, mind, at })
+  @children.push(Child {
+    number: @arrived,
+    sled: Sled { owner: @arrived, kind },
+    mind,
+    body: Body { at },
+  })
+
   @arrived += 1
 }
 
@@ -44,7 +51,7 @@ pub fn Crowd.find(self, number: Size) -> Size? {
 }
 
 pub fn Crowd.is_blocked(self, run: RunId) -> Bool {
-  @children.any(child => runs.is_in_the_way(run, child.at))
+  @children.any(child => runs.is_in_the_way(run, child.body.at))
 }
 
 // Sends a child down a run, if they're ready and nobody is in the way. This is the only way that a
@@ -52,7 +59,7 @@ pub fn Crowd.is_blocked(self, run: RunId) -> Bool {
 pub fn Crowd.push_off(edit self, index: Size, run: RunId) -> Bool {
   require index < @children.size
   spec rider = old @children[index]
-  spec is_clear = every child in old @children { not runs.is_in_the_way(run, child.at) }
+  spec is_clear = every child in old @children { not runs.is_in_the_way(run, child.body.at) }
 
   claim result == (rider.is_ready_for(run) and is_clear)
   claim if result {
@@ -67,7 +74,7 @@ pub fn Crowd.push_off(edit self, index: Size, run: RunId) -> Bool {
   }
 
   if not @children[index].is_ready_for(run) or @is_blocked(run) { return false }
-  @children[index].at = runs.start(run)
-  @children[index].activity = :riding(run)
+  @children[index].body.at = runs.start(run)
+  @children[index].activity = :riding(Ride { run })
   true
 }

@@ -18,10 +18,10 @@ test "the second child waits until the first has slid clear" {
   expect crowd.push_off(0, run)
   expect not crowd.push_off(1, run)
 
-  crowd.children[0].at += vec2(0, 5)
+  crowd.children[0].body.at += vec2(0, 5)
   expect not crowd.push_off(1, run)
 
-  crowd.children[0].at += vec2(0, 1)
+  crowd.children[0].body.at += vec2(0, 1)
   expect crowd.push_off(1, run)
 }
 

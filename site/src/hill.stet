@@ -34,7 +34,7 @@ pub fn folds(at: Vec2) -> F32 {
   winding = sin(at.y * 0.052 + at.x * 0.012) * 5
   ridges = 6 - cos((at.x + winding - bowl_center(0)) * (F32(tau) / bowl_width)) * 6
   rolls = noise(at * vec2(0.06, 0.03)) * 3
-  (ridges + rolls) * smoothstep(foot + 10, foot - 50, at.y)
+  (ridges * (0.55 + (88 - skyline(at.x)) * 0.012) + rolls) * smoothstep(foot + 10, foot - 50, at.y)
 }
 
 // The way that a surface rises at a place, and how steeply.

@@ -1,0 +1,63 @@
+import ./mind { run_count }
+import ./runs
+
+data Finished { ride: Ride, end: Vec2, outcome: Outcome }
+
+fn ride_from(start: Body, ride: Ride, edit ground: Snow, seed: u32) -> Finished {
+  var body = start, so_far = ride, dice = Dice.new(seed)
+  loop {
+    outcome = so_far.slide(edit body, :toboggan, edit ground, edit dice)
+    if outcome != :sliding { return Finished { ride: so_far, end: body.at, outcome } }
+  }
+}
+
+fn ride_down(run: RunId, edit ground: Snow, seed: u32) -> Finished {
+  ride_from(Body { at: runs.start(run) }, Ride { run }, edit ground, seed)
+}
+
+test "every run reaches the meadow on fresh snow, and stops short of the edge" {
+  for run in 0..run_count {
+    // Each has snow of its own, since a sled skips a little as it crosses another's rut.
+    var ground = Snow.new(12, 60)
+    finished = ride_down(run, edit ground, u32(run))
+    expect finished.outcome == :stopped and finished.ride.air_seconds == 0
+    expect hill.foot - 15 < finished.end.y < hill.height - 5
+  }
+}
+
+test "riding a run polishes it, which makes it faster and more frightening" {
+  var ground = Snow.new(12, 60)
+  first = ride_down(12, edit ground, 1).ride
+  for _ in 0..40 { _ = ride_down(12, edit ground, 1) }
+
+  last = ride_down(12, edit ground, 1).ride
+  expect last.top_speed > first.top_speed + 1.5
+  expect last.impression(false).fright > first.impression(false).fright + 10
+}
+
+test "a groove beside a sled draws it in" {
+  var plain = Snow.new(0, 60), grooved = Snow.new(0, 60)
+  for y in 0..snow.rows { grooved.polish(y * snow.columns + 101, 1000) }
+
+  body = Body { at: vec2(100.3, 190), velocity: vec2(0, 10) }
+  expect pull(body, :toboggan, plain).x == 0
+  expect pull(body, :toboggan, grooved).x > pull(body, :saucer, grooved).x > 1
+}
+
+test "a bump throws a sled into the air" {
+  var ground = Snow.new(0, 60)
+  for x in 0..snow.columns {
+    for y in 0..4 {
+      for _ in 0..y * 22 { ground.fall((110 + y) * snow.columns + x) }
+      ground.pack((110 + y) * snow.columns + x, 99)
+    }
+  }
+
+  expect ride_down(12, edit ground, 1).ride.air_seconds > 0.4
+}
+
+test "a spill is more frightening and less fun than the same ride without one" {
+  ride = Ride { run: 0, seconds: 10, top_speed: 15, distance: 100 }
+  expect ride.impression(false) == Impression { fright: 28, fun: 45 }
+  expect ride.impression(true) == Impression { fright: 53, fun: 15, is_spill: true }
+}

@@ -1,0 +1,98 @@
+// The easiest way to walk somewhere. Trodden snow is easy, deep snow is hard and ice is worse, so
+// walkers follow each other's prints and keep off the runs. Stairways come from nothing more.
+import shading { Vec2, fract, mix, sqrt, vec2 }
+import ./hill
+import ./snow { Cell, Snow }
+import ./surface
+
+// Routes are worked out on squares that are this many cells wide.
+const square_size = 2
+const columns = snow.columns / square_size
+const rows = snow.rows / square_size
+const square_count = columns * rows
+
+// This is more effort than any real walk takes.
+const unreached: F32 = 100_000
+
+// How hard one unit of walking is, where a well-worn path takes 1.
+pub fn effort(cell: Cell) -> F32 {
+  mix(2.1, 1, sqrt(surface.roughness(cell)))
+    + surface.powder(cell) * 0.3
+    + surface.slickness(cell) * 12
+}
+
+// The effort of crossing each square, as the snow is now.
+pub fn survey(ground: Snow) -> List<F32> {
+  List.filled_by(square_count, square => {
+    at = center_of(square)
+    if at.y < hill.skyline(at.x) {
+      60
+    } else {
+      surface.sample(ground, at, cell => effort(cell)) * F32(square_size)
+    }
+  })
+}
+
+fn center_of(square: Size) -> Vec2 {
+  vec2(F32(square % columns) + 0.5, F32(square / columns) + 0.5) * F32(square_size)
+}
+
+// `remaining` has the effort from each square to the goal.
+pub type Route { remaining: List<F32> } where remaining.size == square_count
+
+pub fn Route.new(efforts: [F32], is_goal: fn(Vec2) -> Bool) -> Route {
+  require efforts.size == square_count
+
+  var route = Route {
+    remaining: List.filled_by(square_count, square => if is_goal(center_of(square)) {
+      0
+    } else {
+      unreached
+    }),
+  }
+
+  // One sweep down the hill and one back up find any way that doubles back at most once.
+  for row in 0..rows { route.sweep(row, efforts) }
+  for row in reverse 0..rows { route.sweep(row, efforts) }
+  route
+}
+
+fn Route.sweep(edit self, row: Int, efforts: [F32]) {
+  for column in 0..columns { @relax(column, row, efforts[row * columns + column]) }
+  for column in reverse 0..columns { @relax(column, row, efforts[row * columns + column]) }
+}
+
+// Lowers a square's remaining effort, if its neighbors offer a better way. Blending the best from
+// each axis, as a wave would spread, lets a path run at any angle.
+fn Route.relax(edit self, column: Int, row: Int, crossing: F32) {
+  across = min(@at(column - 1, row), @at(column + 1, row))
+  down = min(@at(column, row - 1), @at(column, row + 1))
+  gap = (across - down).abs()
+  offered = if gap >= crossing {
+    min(across, down) + crossing
+  } else {
+    (across + down + sqrt(2 * crossing * crossing - gap * gap)) / 2
+  }
+
+  if offered < @at(column, row) { @remaining[row * columns + column] = offered }
+}
+
+fn Route.at(self, column: Int, row: Int) -> F32 {
+  @remaining[row.clamp(0, rows - 1) * columns + column.clamp(0, columns - 1)]
+}
+
+pub fn Route.effort_from(self, at: Vec2) -> F32 {
+  corner = at / F32(square_size) - 0.5
+  (column, row) =
+    (corner.x.floor().to_int_clamped(-1, columns), corner.y.floor().to_int_clamped(-1, rows))
+  mix(
+    mix(@at(column, row), @at(column + 1, row), fract(corner.x)),
+    mix(@at(column, row + 1), @at(column + 1, row + 1), fract(corner.x)),
+    fract(corner.y),
+  )
+}
+
+// The way to go from here, which has a length of 1, or of 0 at the goal.
+pub fn Route.way_from(self, at: Vec2) -> Vec2 {
+  hill.gradient(at, place => -@effort_from(place)).normalize_or_zero()
+}

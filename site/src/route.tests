@@ -1,0 +1,43 @@
+const goal: Vec2 = vec2(160, 100)
+
+fn route_over(ground: Snow) -> Route { Route.new(survey(ground), at => (at - goal).length() < 3) }
+
+// The places that someone passes on the way to the goal.
+fn walk(route: Route, from: Vec2) -> List<Vec2> {
+  var path: List<Vec2> = [from], at = from
+  while (at - goal).length() > 3 and path.size < 999 {
+    at += route.way_from(at) * 0.5
+    path.push(at)
+  }
+
+  path
+}
+
+test "the way over even snow is straight, from any side" {
+  route = route_over(Snow.new(12, 60))
+  for from in [vec2(160, 190), vec2(20, 160), vec2(310, 130), vec2(200, 50), vec2(1, 199)] {
+    expect F32(walk(route, from).size) * 0.5 < (from - goal).length() * 1.03
+  }
+}
+
+test "a walker goes out of their way to use a trodden path" {
+  var ground = Snow.new(0, 60)
+  for y in 100..snow.rows {
+    for x in 170..174 { ground.roughen(y * snow.columns + x, 1000) }
+  }
+
+  path = walk(route_over(ground), vec2(160, 190))
+  expect path.filter(at => 120 < at.y < 170).all(at => 170 < at.x < 174)
+  expect path.size < 300
+}
+
+test "a walker goes around a sheet of ice" {
+  var ground = Snow.new(0, 60)
+  for y in 130..150 {
+    for x in 150..180 { ground.polish(y * snow.columns + x, 1000) }
+  }
+
+  path = walk(route_over(ground), vec2(160, 190))
+  expect path.all(at => ground.cells[hill.cell_at(at)].polish == 0)
+  expect path.size < 300
+}
