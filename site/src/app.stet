@@ -26,7 +26,7 @@ task find_gpu {
 task play {
   run while @has_gpu == true and @screen is some(canvas)
 
-  var world = World.new(), camera = Camera {}
+  var world = World.new(1), camera = Camera {}
   var last_frame = await Window.next_frame(), unspent: F32 = 0
   loop {
     now = await Window.next_frame()

@@ -17,8 +17,9 @@ pub table SledKind | label: Str | friction: F32 | grip: F32 {
 // always under its child or on the end of their rope.
 pub data Sled { owner: Size, kind: SledKind }
 
-// `heading` is the way that the child last moved, and always has a length of 1.
-pub data Body { at: Vec2, velocity: Vec2 = Vec2.zero(), heading: Vec2 = vec2(0, 1) }
+// `heading` is the way that the child last moved, and always has a length of 1. `paces` counts
+// the steps that they've walked.
+pub data Body { at: Vec2, velocity: Vec2 = Vec2.zero(), heading: Vec2 = vec2(0, 1), paces: F32 = 0 }
 
 // Moves at the present velocity for one tick, and stops short at the edge of the world.
 pub fn Body.advance(edit self) {
@@ -28,10 +29,32 @@ pub fn Body.advance(edit self) {
   if @at != wanted { @velocity *= 0.5 }
 }
 
-pub type Activity = pondering | climbing | queueing | riding(Ride) | gone
+// Where the foot that last came down landed.
+pub fn Body.footprint(self) -> Vec2 {
+  @at + @heading.perpendicular() * (if shading.fract(@paces / 2) < 0.5 { 0.3 } else { -0.3 })
+}
 
-// Children are numbered in the order that they arrive.
-pub data Child { number: Size, sled: Sled, mind: Mind, body: Body, activity: Activity = :pondering }
+// `until` and `since` are ticks.
+pub type Activity =
+  | pondering(until: Size)
+  | climbing
+  | queueing(since: Size)
+  | riding(Ride)
+  | fallen(until: Size)
+  | leaving
+  | gone
+
+// Children are numbered in the order that they arrive. After the tick `home_time`, they start up
+// the hill no more.
+pub data Child {
+  number: Size,
+  sled: Sled,
+  mind: Mind,
+  body: Body,
+  home_time: Size,
+  activity: Activity = :pondering(0),
+  rides: Size = 0,
+}
 
 pub fn Child.is_riding(self) -> Bool { @activity is :riding(_) }
 
@@ -39,7 +62,7 @@ pub fn Child.is_gone(self) -> Bool { @activity is :gone }
 
 // Whether the child is at the very front of the line for this run.
 pub fn Child.is_ready_for(self, run: RunId) -> Bool {
-  @activity is :queueing
+  @activity is :queueing(_)
     and @mind.choice == run
     and (@body.at - runs.place_in_line(run, 0)).length_squared() < 0.3
 }

@@ -2,9 +2,12 @@
 // here hold whatever they do.
 import shading { Vec2 }
 import ./child { Body, Child, Sled, SledKind }
+import ./dice { Dice }
+import ./habits { Finish, Surroundings }
 import ./mind { Mind, RunId }
 import ./ride { Ride }
 import ./runs
+import ./snow { Snow }
 
 pub type Crowd {
   pub readonly children: List<Child> = [],
@@ -21,7 +24,7 @@ pub type Crowd {
 
 pub fn Crowd.new() -> Crowd { Crowd {} }
 
-pub fn Crowd.admit(edit self, take mind: Mind, kind: SledKind, at: Vec2) {
+pub fn Crowd.admit(edit self, take mind: Mind, kind: SledKind, at: Vec2, home_time: Size) {
   claim @arrived == old @arrived + 1 and @gone_home == old @gone_home
   claim identical(@children[..old @children.size], (old @children)[..])
 
@@ -30,9 +33,34 @@ pub fn Crowd.admit(edit self, take mind: Mind, kind: SledKind, at: Vec2) {
     sled: Sled { owner: @arrived, kind },
     mind,
     body: Body { at },
+    home_time,
   })
 
   @arrived += 1
+}
+
+// Moves every child on by one tick, and returns the rides that have ended.
+pub fn Crowd.act(
+  edit self,
+  around: Surroundings,
+  edit ground: Snow,
+  edit dice: Dice,
+) -> List<Finish> {
+  var finishes = List<Finish>()
+  for edit child in @children {
+    if habits.act(edit child, around, edit ground, edit dice) is some(finish) {
+      finishes.push(finish)
+    }
+  }
+
+  finishes
+}
+
+// Lets those who were watching a ride learn from it.
+pub fn Crowd.witness(edit self, finish: Finish, edit dice: Dice) {
+  for edit child in @children {
+    if habits.notices(child, finish, edit dice) { child.mind.watch(finish.run, finish.impression) }
+  }
 }
 
 // Takes out the children who have left the hill, and their sleds with them.

@@ -7,8 +7,8 @@ const run: RunId = 7
 fn add_to_line(edit crowd: Crowd, at: Vec2) {
   var mind = Mind.new(50, each => Belief { fright: if each == run { 50 } else { 51 }, fun: 50 })
   mind.choose(List.filled(run_count, 0))
-  crowd.admit(mind, :toboggan, at)
-  crowd.children[crowd.children.size - 1].activity = :queueing
+  crowd.admit(mind, :toboggan, at, 9999)
+  crowd.children[crowd.children.size - 1].activity = :queueing(0)
 }
 
 test "the second child waits until the first has slid clear" {

@@ -2,7 +2,7 @@
 
 pub const opening_hour: F32 = 8
 pub const closing_hour: F32 = 19.5
-const seconds_per_hour: F32 = 30
+pub const seconds_per_hour: F32 = 30
 const open_seconds: F32 = (closing_hour - opening_hour) * seconds_per_hour
 const night_seconds: F32 = 35
 
@@ -10,6 +10,11 @@ const night_seconds: F32 = 35
 pub const ticks_per_second = 30
 pub const tick_seconds: F32 = 1 / F32(ticks_per_second)
 pub const ticks_per_day = (open_seconds + night_seconds).to_int_clamped() * ticks_per_second
+
+// The number of ticks in so many seconds.
+pub fn ticks(seconds: F32) -> Size {
+  (seconds * F32(ticks_per_second)).to_int_clamped(0, ticks_per_day)
+}
 
 // The first day begins an hour after opening time.
 const head_start = 30 * ticks_per_second
@@ -26,7 +31,8 @@ pub fn hour(tick: Size) -> F32 {
 
 // The time as a clock shows it, to the last ten minutes.
 pub fn clock(tick: Size) -> Text {
-  minutes = (hour(tick) * 6).to_int_clamped() * 10
+  // The small addition stops rounding from showing an exact time as ten minutes earlier.
+  minutes = (hour(tick) * 6 + 0.001).to_int_clamped() * 10
   "{minutes / 60 % 24}:{(minutes % 60).zero_pad(2)}"
 }
 

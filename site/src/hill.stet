@@ -37,6 +37,9 @@ pub fn folds(at: Vec2) -> F32 {
   (ridges * (0.55 + (88 - skyline(at.x)) * 0.012) + rolls) * smoothstep(foot + 10, foot - 50, at.y)
 }
 
+// How much the tussocks under the snow slow a walker down. It's what makes paths wind.
+pub fn unevenness(at: Vec2) -> F32 { 0.6 + noise(at * vec2(0.11, 0.07) + 40) * 1.1 }
+
 // The way that a surface rises at a place, and how steeply.
 pub fn gradient(at: Vec2, surface: fn(Vec2) -> F32) -> Vec2 {
   vec2(

@@ -96,14 +96,15 @@ fn friction_of(cell: Cell) -> F32 {
 // The runners press the loose snow down and plow some of it aside, and polish what's left.
 fn carve(body: Body, edit ground: Snow, edit dice: Dice) {
   if not dice.chance(body.velocity.length() * tick_seconds * 1.6) { return }
-  under = hill.cell_at(body.at + dice.offset(0.6))
+  tail = body.at - body.heading * 1.2
+  under = hill.cell_at(tail + dice.offset(0.6))
   if ground.cells[under].loose > 0 {
     aside = body.heading.perpendicular() * (if dice.chance(0.5) { 1.6 } else { -1.6 })
-    ground.push(under, hill.cell_at(body.at + aside), 1)
+    ground.push(under, hill.cell_at(tail + aside), 1)
     ground.pack(under, 5)
   }
 
-  ground.polish(under, 32)
+  ground.polish(under, 22)
 }
 
 // Keeps the sled on the snow, unless the snow drops away faster than the sled can fall. Returns how

@@ -28,7 +28,7 @@ pub fn survey(ground: Snow) -> List<F32> {
     if at.y < hill.skyline(at.x) {
       60
     } else {
-      surface.sample(ground, at, cell => effort(cell)) * F32(square_size)
+      surface.sample(ground, at, cell => effort(cell)) * hill.unevenness(at) * F32(square_size)
     }
   })
 }

@@ -13,8 +13,8 @@ fn walk(route: Route, from: Vec2) -> List<Vec2> {
   path
 }
 
-test "the way over even snow is straight, from any side" {
-  route = route_over(Snow.new(12, 60))
+test "the way over even ground is straight, from any side" {
+  route = Route.new(List.filled(square_count, F32(2)), at => (at - goal).length() < 3)
   for from in [vec2(160, 190), vec2(20, 160), vec2(310, 130), vec2(200, 50), vec2(1, 199)] {
     expect F32(walk(route, from).size) * 0.5 < (from - goal).length() * 1.03
   }

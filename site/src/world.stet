@@ -1,11 +1,75 @@
 // The whole hill, as it moves on from one tick to the next. Nothing here needs a GPU.
-import ./day
+import shading { Vec2, vec2 }
+import ./arrivals
+import ./crowd { Crowd }
+import ./day { tick_seconds }
+import ./dice { Dice }
+import ./habits { Surroundings }
+import ./hill
+import ./lines { Lines }
+import ./mind { run_count }
+import ./paths { Paths }
 import ./snow { Snow }
 
-pub type World { pub readonly snow: Snow, pub readonly tick: Size = 0 }
+const early_birds = 400
+const ticks_between_routes = 12
 
-pub fn World.new() -> World { World { snow: Snow.new(12, 60) } }
+pub type World {
+  pub readonly snow: Snow,
+  pub readonly crowd: Crowd = Crowd(),
+  pub readonly tick: Size = 0,
+  paths: Paths,
+  dice: Dice,
+}
+
+// The day begins with some children already at the top, and others on their way up.
+pub fn World.new(seed: u32) -> World {
+  fresh = Snow.new(12, 60)
+  var world = World { paths: Paths.new(fresh), snow: fresh, dice: Dice.new(seed) }
+  for early in 0..early_birds {
+    at = early_place(early, edit world.dice)
+    arrivals.welcome(edit world.crowd, at, 0, edit world.dice)
+  }
+
+  world
+}
+
+fn early_place(early: Int, edit dice: Dice) -> Vec2 {
+  if early % 2 == 0 {
+    x = dice.between(24, hill.width - 24)
+    return vec2(x, hill.brow(x) - dice.between(2, 9))
+  }
+
+  vec2(dice.between(10, hill.width - 10), dice.between(hill.foot - 25, hill.height))
+}
 
 pub fn World.hour(self) -> F32 { day.hour(@tick) }
 
-pub fn World.step(edit self) { @tick += 1 }
+pub fn World.step(edit self) {
+  @tick += 1
+  if @tick % ticks_between_routes == 0 { @paths.refresh(@snow) }
+  if @dice.chance(arrivals.rate(@hour()) * tick_seconds) {
+    at = paths.gates[@dice.below(paths.gates.size)] + @dice.offset(2)
+    arrivals.welcome(edit @crowd, at, @tick, edit @dice)
+  }
+
+  @move_children()
+  @weather_some_snow()
+  @crowd.see_off()
+}
+
+// The wind slowly dulls whatever isn't being used. Each tick takes one row of cells.
+fn World.weather_some_snow(edit self) {
+  row = @tick % snow.rows
+  for column in 0..snow.columns { @snow.fade(row * snow.columns + column, 40) }
+}
+
+fn World.move_children(edit self) {
+  lines = Lines.of(@crowd.children)
+  around = Surroundings { paths: @paths, lines, tick: @tick }
+  finishes = @crowd.act(around, edit @snow, edit @dice)
+  for finish in finishes { @crowd.witness(finish, edit @dice) }
+  for run in 0..run_count {
+    if lines.first(run) is some(index) { _ = @crowd.push_off(index, run) }
+  }
+}
