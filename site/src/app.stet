@@ -4,7 +4,7 @@ import gpu
 import graphics
 import ./camera { Camera }
 import ./day
-import ./draw/picture
+import ./draw/picture { Picture }
 import ./world { World }
 
 var screen: HTMLCanvasElement? = none
@@ -26,8 +26,8 @@ task find_gpu {
 task play {
   run while @has_gpu == true and @screen is some(canvas)
 
-  var world = World.new(1), camera = Camera {}
-  var last_frame = await Window.next_frame(), unspent: F32 = 0
+  var world = World.new(1), camera = Camera {}, picture = Picture()
+  var last_frame = await Window.next_frame(), unspent = day.tick_seconds / 2
   loop {
     now = await Window.next_frame()
 
@@ -36,6 +36,7 @@ task play {
     last_frame = now
     while unspent >= day.tick_seconds {
       world.step()
+      picture.record(world)
       unspent -= day.tick_seconds
     }
 

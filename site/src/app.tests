@@ -1,27 +1,52 @@
-import test_tabs { BrowserTab, TestColor, css, open_blank_tab, open_tab, wait }
+import shading { Vec2, vec2 }
+import test_tabs { open_tab }
+import ./hill
+import ./snow { Cell }
+import ./surface
+import ./viewing { Viewing, brightness }
 
 with test_tabs
 
-// The window has the hill's own shape, with two pixels to a unit.
-fn open_hill() -> BrowserTab {
-  tab = open_blank_tab()
-  tab.add_gpu()
-  tab.resize(640, 400)
-  tab.visit("/")
-  wait(50ms)
-  tab
-}
+// Ten places, spread over the hill, whose snow passes a test and has nobody standing near it.
+fn places_where(world: World, is_wanted: fn(Cell) -> Bool) -> List<Vec2> {
+  var found = List<Vec2>()
+  for id, cell in world.snow.cells {
+    at = hill.center_of(id)
+    if not is_wanted(cell) or at.y < hill.brow(at.x) + 8 or not 30 < at.x < 290 { continue }
+    if world.crowd.children.all(child => (child.body.at - at).length() > 3.5) { found.push(at) }
+  }
 
-fn color_on_hill(tab: BrowserTab, x: F32, y: F32) -> TestColor {
-  tab.color_at(css("canvas"), F64(x) * 2.0, F64(y) * 2.0)
+  expect found.size >= 10
+  List.filled_by(10, k => found[k * found.size / 10])
 }
 
 test "a white hill stands under a blue sky" {
   set_time_limit(2m)
-  tab = open_hill()
-  (sky, snow) = (color_on_hill(tab, 120, 22), color_on_hill(tab, 196, 35))
+  var view = Viewing.open()
+  view.play(1)
+  (sky, snow) = (view.color_at(vec2(120, 22)), view.color_at(vec2(170, 100)))
   expect sky.b > sky.r + 50
   expect min(snow.r, min(snow.g, snow.b)) > 200
+}
+
+test "grooves are blue and paths are dull by day, and at dusk the grooves shine gold" {
+  set_time_limit(10m)
+  var view = Viewing.open()
+  view.play(900)
+  for at in places_where(view.twin, cell => surface.slickness(cell) > 0.85) {
+    expect view.color_at(at).b > view.color_at(at).r + 40
+  }
+
+  for at in places_where(view.twin, cell => surface.roughness(cell) > 0.9) {
+    expect brightness(view.color_at(at)) < 222 and view.color_at(at).b < view.color_at(at).r + 40
+  }
+
+  view.play(1600)
+  for at in places_where(view.twin, cell => surface.slickness(cell) > 0.85) {
+    expect view.color_at(at).r > 200 and view.color_at(at).r > view.color_at(at).b + 40
+  }
+
+  expect brightness(view.color_at(vec2(160, 120))) < 150
 }
 
 test "a browser with no GPU is told what it needs" {

@@ -8,7 +8,7 @@ import ./hill
 import ./mind { Belief, Mind, RunId }
 import ./runs
 
-// Nobody stays past this hour, except to finish the ride that they've set out on.
+// Nobody sets out for another ride after this hour.
 const last_call: F32 = 18
 
 // How many children arrive in a second.

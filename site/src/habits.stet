@@ -68,7 +68,11 @@ fn reconsider(edit child: Child, around: Surroundings, edit dice: Dice) -> RunId
   none
 }
 
+// After this hour, even those who are on their way up turn back.
+const called_home: F32 = 18.5
+
 fn climb(edit child: Child, around: Surroundings, edit ground: Snow, edit dice: Dice) {
+  if day.hour(around.tick) > called_home { child.mind.give_up() }
   run = reconsider(edit child, around, edit dice) else return
   back_of_line = runs.place_in_line(run, around.lines.length(run))
   way = if walk.is_on_top(child.body.at) {

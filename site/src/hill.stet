@@ -38,7 +38,9 @@ pub fn folds(at: Vec2) -> F32 {
 }
 
 // How much the tussocks under the snow slow a walker down. It's what makes paths wind.
-pub fn unevenness(at: Vec2) -> F32 { 0.6 + noise(at * vec2(0.11, 0.07) + 40) * 1.1 }
+pub fn unevenness(at: Vec2) -> F32 {
+  0.5 + noise(vec2(at.x * 0.1 + sin(at.y * 0.1) * 0.7, at.y * 0.05) + 40) * 1.4
+}
 
 // The way that a surface rises at a place, and how steeply.
 pub fn gradient(at: Vec2, surface: fn(Vec2) -> F32) -> Vec2 {

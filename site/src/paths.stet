@@ -5,14 +5,20 @@ import ./route { Route }
 import ./snow { Snow }
 
 // Children come and go by these ways into the meadow.
-pub const gates: [Vec2; 3] = [vec2(1, 188), vec2(hill.width / 2, 199), vec2(hill.width - 1, 188)]
+pub const gates: [Vec2; 3] = [vec2(5, 188), vec2(hill.width / 2, 199), vec2(hill.width - 5, 188)]
 
-pub type Paths { to_tops: List<Route>, pub readonly to_gate: Route, turn: Size = 0 }
-  where to_tops.size == hill.bowl_count
+pub type Paths {
+  terrain: List<F32>,
+  to_tops: List<Route>,
+  pub readonly to_gate: Route,
+  turn: Size = 0,
+} where to_tops.size == hill.bowl_count
 
 pub fn Paths.new(ground: Snow) -> Paths {
-  efforts = route.survey(ground)
+  terrain = route.survey_terrain()
+  efforts = route.survey(ground, terrain)
   Paths {
+    terrain,
     to_tops: List.filled_by(hill.bowl_count, bowl => route_to_top(bowl, efforts)),
     to_gate: Route.new(efforts, at => is_at_gate(at)),
   }
@@ -22,7 +28,7 @@ pub fn Paths.to_top(self, bowl: BowlId) -> read Route { @to_tops[bowl] }
 
 // Works out one of the routes afresh. They take turns, so that no tick is slow.
 pub fn Paths.refresh(edit self, ground: Snow) {
-  efforts = route.survey(ground)
+  efforts = route.survey(ground, @terrain)
   @turn = (@turn + 1) % (hill.bowl_count + 1)
   if @turn < hill.bowl_count {
     @to_tops[@turn] = route_to_top(@turn, efforts)

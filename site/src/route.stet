@@ -1,7 +1,8 @@
 // The easiest way to walk somewhere. Trodden snow is easy, deep snow is hard and ice is worse, so
 // walkers follow each other's prints and keep off the runs. Stairways come from nothing more.
-import shading { Vec2, fract, mix, sqrt, vec2 }
+import shading { Vec2, mix, sqrt, vec2 }
 import ./hill
+import ./runs
 import ./snow { Cell, Snow }
 import ./surface
 
@@ -15,21 +16,32 @@ const square_count = columns * rows
 const unreached: F32 = 100_000
 
 // How hard one unit of walking is, where a well-worn path takes 1.
-pub fn effort(cell: Cell) -> F32 {
-  mix(2.1, 1, sqrt(surface.roughness(cell)))
-    + surface.powder(cell) * 0.3
-    + surface.slickness(cell) * 12
+fn effort(cell: Cell) -> F32 {
+  mix(2.1, 1, sqrt(surface.roughness(cell))) + surface.powder(cell) * 0.3
+}
+
+// How much the ground itself multiplies the effort in each square. Climbing straight into
+// the starts is frowned on, so that counts for more.
+pub fn survey_terrain() -> List<F32> {
+  List.filled_by(square_count, square => {
+    at = center_of(square)
+    if at.y < hill.skyline(at.x) { return 30 }
+    hill.unevenness(at) * (if runs.is_below_a_start(at) { 4 } else { 1 })
+  })
 }
 
 // The effort of crossing each square, as the snow is now.
-pub fn survey(ground: Snow) -> List<F32> {
+pub fn survey(ground: Snow, terrain: [F32]) -> List<F32> {
+  ice = List.filled_by(
+    square_count,
+    square => surface.sample(ground, center_of(square), cell => surface.slickness(cell)),
+  )
+
   List.filled_by(square_count, square => {
-    at = center_of(square)
-    if at.y < hill.skyline(at.x) {
-      60
-    } else {
-      surface.sample(ground, at, cell => effort(cell)) * hill.unevenness(at) * F32(square_size)
-    }
+    // Sleds come flying down the ice, so walkers keep some way from it too.
+    danger = ice[square] * 10 + ice[max(square - 2, 0)..min(square + 3, square_count)].sum() * 2.5
+    wading = surface.sample(ground, center_of(square), cell => effort(cell))
+    (wading + danger) * terrain[square] * F32(square_size)
   })
 }
 
@@ -82,17 +94,27 @@ fn Route.at(self, column: Int, row: Int) -> F32 {
 }
 
 pub fn Route.effort_from(self, at: Vec2) -> F32 {
-  corner = at / F32(square_size) - 0.5
-  (column, row) =
-    (corner.x.floor().to_int_clamped(-1, columns), corner.y.floor().to_int_clamped(-1, rows))
-  mix(
-    mix(@at(column, row), @at(column + 1, row), fract(corner.x)),
-    mix(@at(column, row + 1), @at(column + 1, row + 1), fract(corner.x)),
-    fract(corner.y),
-  )
+  (column, row) = square_at(at)
+  @at(column, row)
 }
 
-// The way to go from here, which has a length of 1, or of 0 at the goal.
+// The way to go from here, which has a length of 1, or of 0 at the goal. It only looks at neighbors
+// that are nearer the goal, since the steep sides of a narrow path would otherwise trap a walker.
 pub fn Route.way_from(self, at: Vec2) -> Vec2 {
-  hill.gradient(at, place => -@effort_from(place)).normalize_or_zero()
+  (column, row) = square_at(at)
+  here = @at(column, row)
+  vec2(
+    descent(@at(column - 1, row), here, @at(column + 1, row)),
+    descent(@at(column, row - 1), here, @at(column, row + 1)),
+  ).normalize_or_zero()
+}
+
+// How much there is to gain along one axis, which is negative if that's by going backward.
+fn descent(before: F32, here: F32, after: F32) -> F32 {
+  if before < after { -max(here - before, 0) } else { max(here - after, 0) }
+}
+
+fn square_at(at: Vec2) -> (Int, Int) {
+  square = at / F32(square_size)
+  (square.x.to_int_clamped(0, columns - 1), square.y.to_int_clamped(0, rows - 1))
 }

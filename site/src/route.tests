@@ -1,6 +1,10 @@
+import ./dice { Dice }
+
 const goal: Vec2 = vec2(160, 100)
 
-fn route_over(ground: Snow) -> Route { Route.new(survey(ground), at => (at - goal).length() < 3) }
+fn route_over(ground: Snow) -> Route {
+  Route.new(survey(ground, List.filled(square_count, F32(1))), at => (at - goal).length() < 3)
+}
 
 // The places that someone passes on the way to the goal.
 fn walk(route: Route, from: Vec2) -> List<Vec2> {
@@ -40,4 +44,11 @@ test "a walker goes around a sheet of ice" {
   path = walk(route_over(ground), vec2(160, 190))
   expect path.all(at => ground.cells[hill.cell_at(at)].polish == 0)
   expect path.size < 300
+}
+
+test "no maze of paths and ice can trap a walker" (seed: u32) {
+  var dice = Dice.new(seed)
+  efforts = List.filled_by(square_count, _ => if dice.chance(0.5) { F32(2) } else { F32(30) })
+  route = Route.new(efforts, at => (at - goal).length() < 2)
+  expect walk(route, vec2(dice.between(100, 220), dice.between(50, 150))).size < 999
 }

@@ -31,6 +31,10 @@ pub fn is_in_the_way(run: RunId, at: Vec2) -> Bool {
   offset.x.abs() <= 3 and -0.4 <= offset.y <= 5.5
 }
 
+pub fn is_below_a_start(at: Vec2) -> Bool {
+  0 < at.y - hill.brow(at.x) < 10 and starts.any(start => (at.x - start.x).abs() < spacing * 0.55)
+}
+
 // Where the child who has `ahead` others in front of them stands. The line zigzags back from the
 // start, and a very long one bunches up at the end.
 pub fn place_in_line(run: RunId, ahead: Size) -> Vec2 {

@@ -1,12 +1,37 @@
 // The snow itself.
-import shading { Rgb, Vec2, Vec3, exp, floor, noise, saturate, sin, smoothstep, vec2 }
+import shading { Rgb, Vec2, Vec3, floor, fract, noise, rgb, saturate, sin, smoothstep, vec2 }
 import ../hill
 import ./light { Light }
 import ./sky
+import ./snow_map { Patch }
 
-pub fn color_at(at: Vec2, light: Light, blur: F32) -> Rgb {
-  exposure = exposure_of(slope_at(at), light)
-  light.on(exposure) + light.palette.direct * (glitter(at, light, blur) * exposure)
+// `marks` says how strongly runners (x) and boots (y) have marked the place.
+pub fn color_at(at: Vec2, patch: Patch, marks: Vec2, light: Light, blur: F32) -> Rgb {
+  exposure = exposure_of(slope_at(at) + patch.slope * 1.3, light)
+  dents = rgb(0.4, 0.29, 0.15) * max(marks.x * 0.9, marks.y)
+  fresh = light.on(exposure) * (shading.white - dents)
+    + light.palette.direct * (glitter(at, light, blur) * exposure)
+
+  worn = fresh.mix(stairs(at, marks.y, exposure, light), smoothstep(0.15, 0.8, patch.roughness))
+  icy = worn.mix(ice(at, patch, marks.x, light), smoothstep(0, 0.85, patch.slickness))
+  icy + light.palette.ice * (patch.nearby_slickness * light.darkness * 0.14)
+}
+
+// Trodden snow is dull. On the slope, it's kicked into steps.
+fn stairs(at: Vec2, print: F32, exposure: F32, light: Light) -> Rgb {
+  steepness = smoothstep(0, 3, at.y - hill.brow(at.x)) * smoothstep(hill.foot, hill.foot - 12, at.y)
+  across_step = fract(at.y / 1.9 + noise(at * 0.3) * 0.6)
+  riser = smoothstep(0.5, 0.62, across_step) * smoothstep(1, 0.9, across_step) * steepness
+  rgb(0.87, 0.79, 0.74) * light.on(exposure * (1 - riser * 0.7)) * (1 - print * 0.2 - riser * 0.12)
+}
+
+// Polished snow mirrors the sky, and bands of brighter light slide slowly along it.
+fn ice(at: Vec2, patch: Patch, scratch: F32, light: Light) -> Rgb {
+  sheen = noise(vec2(at.x * 0.05, at.y * 0.06 - light.seconds * 0.12) + patch.slope * 1.5)
+  gleam = smoothstep(0.5, 0.95, sheen) * smoothstep(0.4, 1, patch.slickness)
+  body = light.palette.ice.mix(light.palette.horizon, 0.3 - patch.slickness * 0.25)
+  body * (0.4 + patch.slickness * 0.2 + scratch * 0.55)
+    + (light.palette.horizon + body) * (gleam * (0.2 + scratch * 0.6))
 }
 
 // The slope that the light sees. The folds are softened, and the hill is rounded off at its sides.
@@ -25,7 +50,7 @@ fn wind_drifts(at: Vec2) -> F32 {
 
 fn exposure_of(slope: Vec2, light: Light) -> F32 {
   normal = Vec3.of(slope * -1, 1).normalize_or_zero()
-  smoothstep(0.08, 0.86, normal.dot(light.toward))
+  smoothstep(0.1, 1.02, normal.dot(light.toward))
 }
 
 // Here and there, a crystal catches the light.

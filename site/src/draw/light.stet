@@ -7,35 +7,35 @@ pub data Palette { direct: Rgb, ambient: Rgb, zenith: Rgb, horizon: Rgb, ice: Rg
 pub Palette is vector
 
 const dawn = Palette {
-  direct: rgb(0.62, 0.36, 0.22),
-  ambient: rgb(0.36, 0.42, 0.64),
+  direct: rgb(0.66, 0.4, 0.18),
+  ambient: rgb(0.3, 0.4, 0.66),
   zenith: srgb(0x6f8fd0),
   horizon: srgb(0xffd2b0),
   ice: rgb(0.2, 0.42, 0.8),
 }
 
 const noon = Palette {
-  direct: rgb(0.62, 0.49, 0.3),
-  ambient: rgb(0.36, 0.49, 0.74),
+  direct: rgb(0.6, 0.47, 0.24),
+  ambient: rgb(0.33, 0.46, 0.72),
   zenith: srgb(0x4f9be6),
   horizon: srgb(0xcfe8fa),
   ice: rgb(0.1, 0.46, 0.82),
 }
 
 const sunset = Palette {
-  direct: rgb(0.62, 0.26, 0.13),
-  ambient: rgb(0.17, 0.18, 0.38),
+  direct: rgb(0.42, 0.2, 0.1),
+  ambient: rgb(0.11, 0.15, 0.36),
   zenith: srgb(0x4f5aa8),
   horizon: srgb(0xffb070),
-  ice: rgb(1.7, 0.85, 0.24),
+  ice: rgb(1.45, 0.72, 0.22),
 }
 
 const dusk = Palette {
-  direct: rgb(0.13, 0.06, 0.1),
-  ambient: rgb(0.055, 0.07, 0.2),
+  direct: rgb(0.09, 0.06, 0.1),
+  ambient: rgb(0.04, 0.06, 0.18),
   zenith: srgb(0x1f2562),
   horizon: srgb(0xe8767c),
-  ice: rgb(1.5, 0.62, 0.25),
+  ice: rgb(1.25, 0.55, 0.22),
 }
 
 const night = Palette {

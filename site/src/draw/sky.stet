@@ -54,7 +54,7 @@ fn with_mountains(behind: Rgb, at: Vec2, range: F32, light: Light, blur: F32) ->
   depth = at.y - top
 
   // The faces that lean toward the light are brighter, and their edges wander down the mountain.
-  wander = along + (noise(at * vec2(0.12, 0.2)) - 0.5) * depth * 0.035
+  wander = along + (noise(vec2(at.y * 0.3, at.x * 0.02)) - 0.5) * depth * 0.022
   facing = (crags(wander + 0.03, range) - crags(wander - 0.03, range)) * light.toward.x
   rock = light.on(smoothstep(-0.015, 0.02, facing) * 0.9) * (0.86 - range * 0.1)
   misty = rock.mix(haze(at, light), 0.42 - range * 0.14 + smoothstep(0, 22, depth) * 0.42)

@@ -1,0 +1,112 @@
+// The fine lines of runners and the prints of boots, which are too small for the snow's cells. They
+// are only for show, and fade wherever the cells say that there's loose snow.
+import gpu
+import graphics as g
+import shading { Camera2d, Quad, Rgba, Vec2, fract, mix, random, rgba, smoothstep, vec2 }
+import ../child { Child }
+import ../day { tick_seconds }
+import ../hill
+import ../snow { columns, rows }
+import ../world { World }
+import ./snow_map { SnowMap, uv_of, within }
+
+const pixels_per_cell = 8
+const ticks_between_fades = 20
+
+// `depth` is how strongly it shows, from 0 to 1.
+data Mark { at: Vec2, heading: Vec2, length: F32, depth: F32, is_boot: Bool }
+
+// In `texture`, red is for runners and green is for boots. `fresh` has the marks that aren't on it
+// yet.
+pub type Tracks { pub readonly texture: g.Texture, fresh: List<Mark> = [], unfaded_ticks: Size = 0 }
+
+pub fn Tracks.new() -> Tracks {
+  texture = g.create_texture_by_drawing(
+    columns * pixels_per_cell,
+    rows * pixels_per_cell,
+    shading.transparent,
+    (edit _) => {},
+    format: :rg16_float,
+    sampler: g.Sampler { repeats: false, most_mipmaps: 1 },
+  )
+
+  Tracks { texture }
+}
+
+// Call this after each tick.
+pub fn Tracks.record(edit self, world: World) {
+  @unfaded_ticks += 1
+  for child in world.crowd.children {
+    if mark_of(child) is some(mark) { @fresh.push(mark) }
+  }
+}
+
+fn mark_of(child: Child) -> Mark? {
+  (body, length) = (child.body, child.body.velocity.length() * tick_seconds)
+  if child.activity is :riding(ride) {
+    if ride.is_airborne() { return none }
+    at = body.at - body.heading * (length / 2)
+    return Mark {
+      at,
+      heading: body.heading,
+      length,
+      depth: 0.6 + random(child.number) * 0.4,
+      is_boot: false,
+    }
+  }
+
+  if fract(body.paces) >= length { return none }
+  Mark { at: body.footprint(), heading: body.heading, length: 0.9, depth: 1, is_boot: true }
+}
+
+pub fn Tracks.update(edit self, map: SnowMap) {
+  is_due = @unfaded_ticks >= ticks_between_fades
+  if @fresh.is_empty() and not is_due { return }
+  seconds = F32(@unfaded_ticks) * tick_seconds
+  marks = gpu.Buffer.of(replace(edit @fresh, []))
+  @texture.redraw(none, (edit pass) => {
+    pass.camera = Camera2d { top_left: Vec2.zero(), size: vec2(hill.width, hill.height) }
+    if is_due {
+      pass.fill_with_alpha(:multiply, pixel => fading(map, pixel.position_2d(), seconds))
+    }
+
+    pass.draw_quads(marks, :alpha, mark => mark.quad(), (pixel, mark) => mark.color_at(pixel.uv))
+  })
+
+  if is_due { @unfaded_ticks = 0 }
+}
+
+fn fading(map: SnowMap, at: Vec2, seconds: F32) -> Rgba {
+  shading.gray(shading.exp(-seconds * mix(0.012, 0.07, map.powder_at(at).powi(2)))).opaque()
+}
+
+fn Mark.quad(self) -> Quad {
+  width: F32 = if @is_boot { 0.65 } else { 1.4 }
+  Quad {
+    center: @at,
+    across: @heading * (@length / 2),
+    down: @heading.perpendicular() * (width / 2),
+  }
+}
+
+// A mark wipes out what was under it, so the newest ones always show.
+fn Mark.color_at(self, uv: Vec2) -> Rgba {
+  if @is_boot {
+    from_center = (uv - 0.5).length()
+    return rgba(0, smoothstep(0.38, 0.24, from_center), 0, smoothstep(0.5, 0.42, from_center))
+  }
+
+  across = (uv.y - 0.5).abs()
+  rgba(
+    smoothstep(0.15, 0.03, (across - 0.28).abs()) * @depth,
+    0,
+    0,
+    smoothstep(0.5, 0.42, across) * 0.8,
+  )
+}
+
+// How strongly runners (x) and boots (y) have marked a place.
+pub fn marks_at(texture: g.Texture, pixel: g.Fragment) -> Vec2 {
+  at = pixel.position_2d()
+  pixel.sample(texture, uv_of(at)).rg() * within(at)
+}
