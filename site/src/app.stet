@@ -42,7 +42,7 @@ task play {
 
     graphics.resize_to_display(canvas)
     camera.resize(F64(canvas.client_width), F64(canvas.client_height))
-    picture.draw(canvas, world, camera.view())
+    picture.draw(canvas, world, unspent, camera.view())
   }
 }
 

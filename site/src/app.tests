@@ -49,6 +49,29 @@ test "grooves are blue and paths are dull by day, and at dusk the grooves shine 
   expect brightness(view.color_at(vec2(160, 120))) < 150
 }
 
+test "each child is drawn where they are, in a coat that shows their nerve" {
+  set_time_limit(4m)
+  var view = Viewing.open()
+  view.play(80)
+  children = view.twin.crowd.children
+  var reds = 0, blues = 0
+  for child in children {
+    if children.count(other => (other.body.at - child.body.at).length() < 4) > 1 { continue }
+    if 28 < child.mind.nerve < 78 { continue }
+    chest = child.body.at - vec2(0, if child.is_riding() { 0.6 } else { 1.3 })
+    coat = view.color_at(chest + child.body.velocity * (day.tick_seconds / 2))
+    if child.mind.nerve > 50 {
+      expect coat.r > coat.b + 80
+      reds += 1
+    } else {
+      expect coat.b > coat.r + 60
+      blues += 1
+    }
+  }
+
+  expect reds >= 3 and blues >= 3
+}
+
 test "a browser with no GPU is told what it needs" {
   expect open_tab("/").is_visible("This page needs WebGPU.")
 }

@@ -18,9 +18,6 @@ pub fn Viewing.open() -> Viewing {
   tab.set_frame_rate(10)
   tab.set_gpu_drawing(false)
   tab.visit("/")
-
-  // The first frame only starts the page's clock.
-  wait(150ms)
   Viewing { tab, twin: World.new(1) }
 }
 

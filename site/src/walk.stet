@@ -29,7 +29,7 @@ pub fn stand(edit body: Body) { body.velocity = Vec2.zero() }
 // Everyone keeps a little to one side of a route, so a path has some width and can shift over time.
 pub fn way_along(route: Route, body: Body, number: Size) -> Vec2 {
   phase = body.paces * 0.05 + F32(number % 1000)
-  way = route.way_from(body.at + vec2(sin(phase), sin(phase * 1.3)) * 1.4)
+  way = route.way_from(body.at + vec2(sin(phase), sin(phase * 1.3)) * 1.9)
   if way == Vec2.zero() { route.way_from(body.at) } else { way }
 }
 

@@ -1,19 +1,31 @@
 // The snow itself.
-import shading { Rgb, Vec2, Vec3, floor, fract, noise, rgb, saturate, sin, smoothstep, vec2 }
+import shading { Rgb, Rgba, Vec2, Vec3, floor, fract, noise, rgb, saturate, sin, smoothstep, sqrt, vec2 }
 import ../hill
 import ./light { Light }
 import ./sky
 import ./snow_map { Patch }
 
-// `marks` says how strongly runners (x) and boots (y) have marked the place.
-pub fn color_at(at: Vec2, patch: Patch, marks: Vec2, light: Light, blur: F32) -> Rgb {
-  exposure = exposure_of(slope_at(at) + patch.slope * 1.3, light)
+// All that's known of the snow at a pixel. `marks` says how strongly runners (x) and boots (y) have
+// marked it, and `lighting` has its lamplight and its shade.
+pub data Spot { at: Vec2, patch: Patch, marks: Vec2, lighting: Rgba }
+
+pub fn color_of(spot: Spot, light: Light, blur: F32) -> Rgb {
+  Spot { at, patch, marks, lighting } = spot
+  shade = min(lighting.a, 1)
+  exposure = exposure_of(slope_at(at) + patch.slope * 1.3, light) * (1 - shade * 0.85)
+  lamplight = lighting.rgb() / (lighting.r * 0.8 + 1)
   dents = rgb(0.4, 0.29, 0.15) * max(marks.x * 0.9, marks.y)
-  fresh = light.on(exposure) * (shading.white - dents)
+  fresh = (light.on(exposure) + lamplight) * (shading.white - dents)
     + light.palette.direct * (glitter(at, light, blur) * exposure)
 
-  worn = fresh.mix(stairs(at, marks.y, exposure, light), smoothstep(0.15, 0.8, patch.roughness))
-  icy = worn.mix(ice(at, patch, marks.x, light), smoothstep(0, 0.85, patch.slickness))
+  worn = fresh.mix(
+    stairs(at, marks.y, exposure, light) + lamplight * 0.7,
+    smoothstep(0.15, 0.8, patch.roughness),
+  )
+  icy = worn.mix(
+    ice(at, patch, marks.x, light) * (1 - shade * 0.35) + lamplight,
+    smoothstep(0, 0.85, sqrt(patch.slickness) * 0.4 + patch.slickness * 0.7),
+  )
   icy + light.palette.ice * (patch.nearby_slickness * light.darkness * 0.14)
 }
 
@@ -50,7 +62,7 @@ fn wind_drifts(at: Vec2) -> F32 {
 
 fn exposure_of(slope: Vec2, light: Light) -> F32 {
   normal = Vec3.of(slope * -1, 1).normalize_or_zero()
-  smoothstep(0.1, 1.02, normal.dot(light.toward))
+  smoothstep(0.02, 0.95, normal.dot(light.toward))
 }
 
 // Here and there, a crystal catches the light.

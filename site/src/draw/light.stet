@@ -71,17 +71,17 @@ pub data Light {
 }
 
 pub fn Light.new(hour: F32, seconds: F32) -> Light {
-  // The sun rises on the right, and sets behind the hill's low shoulder on the left.
-  progress = ((if hour > 26 { hour - 24 } else { hour }) - 12.4) / 4.7
+  // The sun comes up from behind the summit, and sets over the low shoulder. So the light is always
+  // from the left, which keeps the folds of the hill in relief.
+  progress = ((if hour > 26 { hour - 24 } else { hour }) - 12.2) / 4.7
   lowness = min(progress * progress, 1)
-  side = (-progress * 2 - 0.6).clamp(-1, 1) * smoothstep(26, 22, hour) + smoothstep(22, 26, hour)
   moonrise = (hour - 17) / 15
   Light {
     palette: palette_at(hour),
-    sun: vec2(185 - progress * 150, 4 + progress * progress * 68),
-    moon: vec2(300 - moonrise * 220, 22 - moonrise * (1 - moonrise) * 40),
-    toward: vec3(side * 0.85, -0.1, 0.75 - lowness * 0.3).normalize_or_zero(),
-    shadow: vec2(-side, 0.5) * (0.55 + lowness * 0.75),
+    sun: vec2(118 - progress * 72, 8 + progress * progress * 60),
+    moon: vec2(150 - moonrise * 110, 24 - moonrise * (1 - moonrise) * 40),
+    toward: vec3(-0.8, -0.1, 0.72 - lowness * 0.24).normalize_or_zero(),
+    shadow: vec2(0.9, 0.42) * (0.75 + lowness * 0.65),
     darkness: smoothstep(15.6, 17.8, hour) * smoothstep(32, 29.5, hour),
     seconds,
   }

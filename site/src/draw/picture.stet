@@ -1,12 +1,15 @@
 // Draws the world, from the sky forward.
 import browser
+import gpu
 import graphics as g
-import shading { Camera2d, Rgb, black, smoothstep }
+import shading { Camera2d, Rgb, Rgba, Vec2, black, smoothstep, transparent, white }
 import ../day
 import ../hill
 import ../world { World }
-import ./ground
+import ./figures { Figure }
+import ./ground { Spot }
 import ./light { Light, develop }
+import ./lighting { Splash }
 import ./sky
 import ./snow_map { SnowMap }
 import ./tracks { Tracks }
@@ -19,28 +22,87 @@ pub fn Picture.new() -> Picture { Picture { map: SnowMap(), tracks: Tracks() } }
 // Call this after each tick, so that no track is missed between frames.
 pub fn Picture.record(edit self, world: World) { @tracks.record(world) }
 
-pub fn Picture.draw(edit self, canvas: HTMLCanvasElement, world: World, camera: Camera2d) {
+// `ahead` is the seconds that have passed since the last tick.
+pub fn Picture.draw(
+  edit self,
+  canvas: HTMLCanvasElement,
+  world: World,
+  ahead: F32,
+  camera: Camera2d,
+) {
   if replace(edit @shown_tick, world.tick) != world.tick { @map.update(world.snow) }
   @tracks.update(@map)
 
   var frame = g.Frame.new(canvas)
-  light = Light.new(world.hour(), F32(world.tick % day.ticks_per_day) * day.tick_seconds)
-  blur = camera.size.y / F32(frame.height)
-  (map, marks) = (@map, @tracks.texture)
+  light = Light.new(world.hour(), F32(world.tick % day.ticks_per_day) * day.tick_seconds + ahead)
+  standing = figures.gather(world, ahead)
+  layers = Layers {
+    map: @map,
+    marks: @tracks.texture,
+    lighting: draw_lighting(edit frame, camera, lighting.gather(standing, light)),
+    light,
+    camera,
+    blur: camera.size.y / F32(frame.height),
+  }
+
   frame.render_to_screen(black, (edit pass) => {
     pass.camera = camera
-    pass.fill(pixel => develop(landscape(pixel, map, marks, light, blur)))
+    pass.fill(pixel => develop(layers.landscape(pixel)))
+    pass.draw_quads(
+      gpu.Buffer.of(standing),
+      :premultiplied,
+      figure => figure.quad(),
+      (pixel, figure) => layers.figure(pixel, figure),
+    )
   })
 }
 
-fn landscape(pixel: g.Fragment, map: SnowMap, marks: g.Texture, light: Light, blur: F32) -> Rgb {
-  (at, marked) = (pixel.position_2d(), tracks.marks_at(marks, pixel))
-  coverage = smoothstep(-blur, blur, at.y - hill.skyline(at.x))
+// Shadows and lamplight are soft, so half the pixels each way are enough.
+fn draw_lighting(edit frame: g.Frame, camera: Camera2d, splashes: List<Splash>) -> g.Texture {
+  frame.render_to_texture(
+    frame.width.ceil_div(2),
+    frame.height.ceil_div(2),
+    transparent,
+    (edit pass) => {
+      pass.camera = camera
+      pass.draw_quads(
+        gpu.Buffer.of(splashes),
+        :sum,
+        splash => splash.quad,
+        (pixel, splash) => splash.color_at(pixel.uv),
+      )
+    },
+  )
+}
+
+// What the last pass reads. `blur` is the width of a pixel.
+data Layers {
+  map: SnowMap,
+  marks: g.Texture,
+  lighting: g.Texture,
+  light: Light,
+  camera: Camera2d,
+  blur: F32,
+}
+
+fn Layers.lighting_at(self, at: Vec2) -> Rgba {
+  @lighting.sample((at - @camera.top_left) / @camera.size)
+}
+
+fn Layers.landscape(self, pixel: g.Fragment) -> Rgb {
+  (at, marks) = (pixel.position_2d(), tracks.marks_at(@marks, pixel))
+  coverage = smoothstep(-@blur, @blur, at.y - hill.skyline(at.x))
   var color = black
-  if coverage < 1 { color += sky.color_at(at, light, blur) * (1 - coverage) }
+  if coverage < 1 { color += sky.color_at(at, @light, @blur) * (1 - coverage) }
   if coverage > 0 {
-    color += ground.color_at(at, map.at(at), marked, light, blur) * coverage
+    spot = Spot { at, patch: @map.at(at), marks, lighting: @lighting_at(at) }
+    color += ground.color_of(spot, @light, @blur) * coverage
   }
 
   color
+}
+
+fn Layers.figure(self, pixel: g.Fragment, figure: Figure) -> Rgba? {
+  at = pixel.position_2d()
+  figure.color_at(at, @light, @lighting_at(at).rgb().min(white), @blur)
 }

@@ -6,8 +6,8 @@ import ../hill
 import ../snow { Cell, Snow, columns, rows }
 import ../surface
 
-// A byte holds depths that are up to half of this from the mean.
-const depth_range: F32 = 10
+// A hollow that's more units than this below the mean depth is drawn with a flat bottom.
+const deepest_hollow = 80
 
 // `cells` has each cell's depth, powder, slickness and roughness. `smoothed` has the snow's slope
 // in place of the first two, and mipmaps for a glow.
@@ -15,7 +15,7 @@ pub type SnowMap { cells: g.Texture, smoothed: g.Texture }
 
 pub fn SnowMap.new() -> SnowMap {
   SnowMap {
-    cells: g.create_writable_texture(columns, rows, format: :rgba8),
+    cells: g.create_writable_texture(columns, rows),
     smoothed: g.create_writable_texture(columns, rows, sampler: g.Sampler {
       repeats: false,
       most_mipmaps: 3,
@@ -24,15 +24,33 @@ pub fn SnowMap.new() -> SnowMap {
 }
 
 pub fn SnowMap.update(self, ground: Snow) {
-  mean_depth = surface.depth(Cell { loose: 0, packed: max(ground.fallen / snow.cell_count, 0) })
-  bytes = gpu.Buffer.of(ground.cells.map(cell => to_bytes(cell, mean_depth)))
-  @cells.fill((x, y) => Rgba.from_bytes(bytes.items()[y * columns + x]))
+  floor = ground.fallen / snow.cell_count - deepest_hollow
+  words = gpu.Buffer.of(ground.cells.map(cell => to_word(cell, floor)))
+  @cells.fill((x, y) => measures(from_word(words.items()[y * columns + x])))
   @smoothed.fill((x, y) => smooth(@cells, x, y))
 }
 
-fn to_bytes(cell: Cell, mean_depth: F32) -> u32 {
-  depth = (surface.depth(cell) - mean_depth) / depth_range + 0.35
-  rgba(depth, surface.powder(cell), surface.slickness(cell), surface.roughness(cell)).to_bytes()
+// A cell goes to the GPU as four bytes. Snow builds up from day to day, so the packed snow is
+// counted from a floor that rises with it.
+fn to_word(cell: Cell, floor: Int) -> u32 {
+  (packed, loose) = ((cell.packed - floor).clamp(0, 255), min(cell.loose, 255))
+  u32(packed + loose * 0x100 + cell.polish / 4 * 0x1_0000 + cell.tread / 4 * 0x100_0000)
+}
+
+fn from_word(word: u32) -> Cell {
+  Cell {
+    packed: word & 255,
+    loose: (word >> 8) & 255,
+    polish: min(((word >> 16) & 255) * 4, 1000),
+    tread: min((word >> 24) * 4, 1000),
+  }
+}
+
+expect from_word(to_word(Cell { loose: 3, packed: 70, polish: 1000, tread: 40 }, 10))
+  == Cell { loose: 3, packed: 60, polish: 1000, tread: 40 }
+
+fn measures(cell: Cell) -> Rgba {
+  rgba(surface.depth(cell), surface.powder(cell), surface.slickness(cell), surface.roughness(cell))
 }
 
 // Each sample falls between four cells, and so averages them.
@@ -42,7 +60,7 @@ fn smooth(cells: g.Texture, x: Size, y: Size) -> Rgba {
     (cells.sample(uv_of(center + vec2(-0.4, -0.4))), cells.sample(uv_of(center + vec2(0.4, -0.4))))
   (c, d) =
     (cells.sample(uv_of(center + vec2(-0.4, 0.4))), cells.sample(uv_of(center + vec2(0.4, 0.4))))
-  slope = vec2(b.r + d.r - a.r - c.r, c.r + d.r - a.r - b.r) * (depth_range / 1.6)
+  slope = vec2(b.r + d.r - a.r - c.r, c.r + d.r - a.r - b.r) / 1.6
   finish = cells.sample(uv_of(center)).mix((a + b + c + d) / 4, 0.6)
   rgba(slope.x, slope.y, finish.b, finish.a)
 }

@@ -1,0 +1,47 @@
+// The shadows and the pools of lamplight that lie on the snow. They're added up in one texture,
+// which has the lamplight as its color and the shade as its alpha.
+import shading { Quad, Rgb, Rgba, Vec2, black, rgb, smoothstep, vec2 }
+import ./figures { Figure }
+import ./light { Light }
+
+pub const lantern = rgb(1, 0.5, 0.16)
+
+// A shadow narrows toward its tip by `taper`, from 0 to 1. A pool is round, and has no shade.
+pub data Splash { quad: Quad, light: Rgb = black, shade: F32 = 0, taper: F32 = 0 }
+
+pub fn gather(figures: [Figure], light: Light) -> List<Splash> {
+  var splashes = List<Splash>()
+  for figure in figures {
+    match figure.shape {
+      :kid(kid) => {
+        splashes.push(shadow(figure.at, if kid.pose == :upright { 3 } else { 2.2 }, 0.8, 0, light))
+        if light.darkness > 0 and kid.has_lantern() {
+          splashes.push(pool(figure.at, 6, lantern * (light.darkness * 0.3)))
+        }
+      }
+    }
+  }
+
+  splashes
+}
+
+fn shadow(foot: Vec2, height: F32, half_width: F32, taper: F32, light: Light) -> Splash {
+  down = light.shadow.normalize_or_zero().perpendicular() * half_width
+  quad = Quad {
+    center: foot + light.shadow * (height * 0.42),
+    across: light.shadow * (height * 0.6),
+    down,
+  }
+
+  Splash { quad, shade: 0.8, taper }
+}
+
+fn pool(at: Vec2, radius: F32, light: Rgb) -> Splash {
+  Splash { quad: Quad { center: at, across: vec2(radius, 0), down: vec2(0, radius * 0.75) }, light }
+}
+
+pub fn Splash.color_at(self, uv: Vec2) -> Rgba {
+  offset = (uv * 2 - 1) / vec2(1, 1 - uv.x * @taper * 0.95)
+  nearness = smoothstep(1, 0, offset.length())
+  (@light * (nearness * nearness)).with_alpha(@shade * smoothstep(0, 0.35, nearness))
+}
