@@ -1,9 +1,12 @@
 import shading { Vec2, vec2 }
 import test_tabs { open_tab }
 import ./hill
+import ./runs
+import ./scenery
 import ./snow { Cell }
 import ./surface
 import ./viewing { Viewing, brightness }
+import ./mind
 
 with test_tabs
 
@@ -20,13 +23,22 @@ fn places_where(world: World, is_wanted: fn(Cell) -> Bool) -> List<Vec2> {
   List.filled_by(10, k => found[k * found.size / 10])
 }
 
-test "a white hill stands under a blue sky" {
+test "a white hill stands under a blue sky, with its pines, their shadows and the cocoa stand" {
   set_time_limit(2m)
   var view = Viewing.open()
   view.play(1)
-  (sky, snow) = (view.color_at(vec2(120, 22)), view.color_at(vec2(170, 100)))
+  (sky, snow) = (view.color_at(vec2(190, 20)), view.color_at(vec2(148, 105)))
   expect sky.b > sky.r + 50
   expect min(snow.r, min(snow.g, snow.b)) > 200
+
+  pine = scenery.lone_pines[4]
+  needles = view.color_at(pine.at - vec2(1, pine.height * 0.14))
+  expect needles.g > needles.r + 20 and brightness(needles) < 120
+  expect brightness(view.color_at(pine.at + vec2(5, 2.3))) + 15
+    < brightness(view.color_at(pine.at + vec2(5, 8)))
+
+  mug = view.color_at(view.twin.stand() - vec2(0, 10.4))
+  expect mug.r > mug.g + 100
 }
 
 test "grooves are blue and paths are dull by day, and at dusk the grooves shine gold" {
@@ -49,7 +61,7 @@ test "grooves are blue and paths are dull by day, and at dusk the grooves shine 
   expect brightness(view.color_at(vec2(160, 120))) < 150
 }
 
-test "each child is drawn where they are, in a coat that shows their nerve" {
+test "each child is drawn where they are, in a coat that shows their nerve, and so are the flags" {
   set_time_limit(4m)
   var view = Viewing.open()
   view.play(80)
@@ -70,6 +82,16 @@ test "each child is drawn where they are, in a coat that shows their nerve" {
   }
 
   expect reds >= 3 and blues >= 3
+
+  // A flag is red just when its start is blocked.
+  for run in 0..mind.run_count {
+    cloth = runs.flag(run) + vec2(0.6, -3.9)
+    if children.any(child => (child.body.at - runs.flag(run) - vec2(0.6, -0.5)).length() < 2) {
+      continue
+    }
+
+    expect (view.color_at(cloth).r > view.color_at(cloth).g) == view.twin.crowd.is_blocked(run)
+  }
 }
 
 test "a browser with no GPU is told what it needs" {

@@ -13,7 +13,7 @@ const last_call: F32 = 18
 
 // How many children arrive in a second.
 pub fn rate(hour: F32) -> F32 {
-  8.5 * smoothstep(day.opening_hour, day.opening_hour + 0.4, hour) * smoothstep(17.6, 16.9, hour)
+  8.2 * smoothstep(day.opening_hour, day.opening_hour + 0.4, hour) * smoothstep(17.6, 16.9, hour)
 }
 
 pub fn welcome(edit crowd: Crowd, at: Vec2, tick: Size, edit dice: Dice) {

@@ -41,6 +41,8 @@ pub type Activity =
   | queueing(since: Size)
   | riding(Ride)
   | fallen(until: Size)
+  | fetching_cocoa
+  | sipping(until: Size, spot: Vec2)
   | leaving
   | gone
 
@@ -54,6 +56,7 @@ pub data Child {
   home_time: Size,
   activity: Activity = :pondering(0),
   rides: Size = 0,
+  is_cold: Bool = false,
 }
 
 pub fn Child.is_riding(self) -> Bool { @activity is :riding(_) }

@@ -1,5 +1,5 @@
-// What a child does from one tick to the next: ponder, climb, queue, ride, and go home.
-import shading { Vec2, random }
+// What a child does from one tick to the next: ponder, climb, queue, ride, warm up and go home.
+import shading { Vec2, direction, random, vec2 }
 import ./child { Child }
 import ./day { tick_seconds }
 import ./dice { Dice }
@@ -7,7 +7,9 @@ import ./hill
 import ./lines { Lines }
 import ./mind { Impression, RunId, run_count }
 import ./paths { Paths }
+import ./ride { swerve }
 import ./runs
+import ./scenery
 import ./snow { Snow }
 import ./walk
 
@@ -19,11 +21,13 @@ pub data Finish { run: RunId, rider: Size, at: Vec2, impression: Impression }
 
 pub fn act(edit child: Child, around: Surroundings, edit ground: Snow, edit dice: Dice) -> Finish? {
   match child.activity {
-    :pondering(until) => ponder(edit child, until, around)
+    :pondering(until) => ponder(edit child, until, around, edit dice)
     :climbing => climb(edit child, around, edit ground, edit dice)
     :queueing(_) => queue(edit child, around, edit ground, edit dice)
     :riding(_) => return slide(edit child, around, edit ground, edit dice)
     :fallen(until) => tumble(edit child, until, around)
+    :fetching_cocoa => fetch_cocoa(edit child, around, edit ground, edit dice)
+    :sipping(until, spot) => sip(edit child, until, spot, around, edit ground)
     :leaving => leave(edit child, around, edit ground)
     :gone => {}
   }
@@ -31,18 +35,30 @@ pub fn act(edit child: Child, around: Surroundings, edit ground: Snow, edit dice
   none
 }
 
-// A child who dares no run stays where they are, and goes on watching.
-fn ponder(edit child: Child, until: Size, around: Surroundings) {
+// After this hour, even those who are on their way up turn back.
+const called_home: F32 = 18.5
+
+// Nobody goes for cocoa if it would take more effort than this.
+const cocoa_range: F32 = 150
+
+// A child who dares no run stays where they are and goes on watching, until they feel the cold.
+fn ponder(edit child: Child, until: Size, around: Surroundings, edit dice: Dice) {
   walk.stand(edit child.body)
   if around.tick < until { return }
-  child.mind.choose(bothers(child, around))
-  if around.tick >= child.home_time {
-    child.mind.give_up()
+  child.mind.give_up()
+  if around.tick >= child.home_time or day.hour(around.tick) > called_home {
     child.activity = :leaving
-  } else if child.mind.choice is none {
-    child.activity = :pondering(around.tick + day.ticks(2))
+  } else if child.is_cold and around.paths.to_cocoa.effort_from(child.body.at) < cocoa_range {
+    child.activity = :fetching_cocoa
   } else {
-    child.activity = :climbing
+    child.mind.choose(bothers(child, around))
+    if child.mind.choice is not none {
+      child.activity = :climbing
+      return
+    }
+
+    child.activity = :pondering(around.tick + day.ticks(2))
+    if dice.chance(0.2) { child.is_cold = true }
   }
 }
 
@@ -68,9 +84,6 @@ fn reconsider(edit child: Child, around: Surroundings, edit dice: Dice) -> RunId
   none
 }
 
-// After this hour, even those who are on their way up turn back.
-const called_home: F32 = 18.5
-
 fn climb(edit child: Child, around: Surroundings, edit ground: Snow, edit dice: Dice) {
   if day.hour(around.tick) > called_home { child.mind.give_up() }
   run = reconsider(edit child, around, edit dice) else return
@@ -88,13 +101,17 @@ fn climb(edit child: Child, around: Surroundings, edit ground: Snow, edit dice: 
 fn queue(edit child: Child, around: Surroundings, edit ground: Snow, edit dice: Dice) {
   run = reconsider(edit child, around, edit dice) else return
   place = runs.place_in_line(run, around.lines.ahead_of(run, child.number))
-  if (place - child.body.at).length() < 0.15 { return walk.stand(edit child.body) }
-  walk.stride(edit child.body, walk.way_to(place, child.body) * 0.6, child.number, edit ground)
+  walk.settle_at(place, edit child.body, child.number, edit ground)
 }
 
 fn slide(edit child: Child, around: Surroundings, edit ground: Snow, edit dice: Dice) -> Finish? {
   :riding(so_far) = child.activity else return none
   var ride = so_far
+  if not ride.is_airborne() {
+    swerve(edit child.body, around.paths.stand, 8)
+    for pine in scenery.lone_pines { swerve(edit child.body, pine.at, 2.5) }
+  }
+
   outcome = ride.slide(edit child.body, child.sled.kind, edit ground, edit dice)
   if outcome == :sliding {
     child.activity = :riding(ride)
@@ -104,6 +121,7 @@ fn slide(edit child: Child, around: Surroundings, edit ground: Snow, edit dice: 
   impression = ride.impression(outcome == :spilled)
   child.mind.reflect(ride.run, impression)
   child.rides += 1
+  if outcome == :spilled or dice.chance(0.45) { child.is_cold = true }
   until = around.tick + day.ticks(dice.between(1.2, 2.4))
   child.activity = if outcome == :spilled { :fallen(until) } else { :pondering(until) }
   Finish { run: ride.run, rider: child.number, at: child.body.at, impression }
@@ -115,10 +133,33 @@ fn tumble(edit child: Child, until: Size, around: Surroundings) {
   if around.tick >= until { child.activity = :pondering(around.tick) }
 }
 
+fn fetch_cocoa(edit child: Child, around: Surroundings, edit ground: Snow, edit dice: Dice) {
+  way = walk.way_along(around.paths.to_cocoa, child.body, child.number)
+  walk.stride(edit child.body, way, child.number, edit ground)
+
+  counter = paths.counter_of(around.paths.stand)
+  if (child.body.at - counter).length() < 4 {
+    spot = counter + direction(dice.between(0, 3.1)) * vec2(1.5, 0.9) * dice.between(2, 9)
+    child.activity = :sipping(around.tick + day.ticks(dice.between(6, 11)), hill.confine(spot))
+  } else if around.paths.to_cocoa.effort_from(child.body.at) > cocoa_range * 2 {
+    // The stand has been moved too far away.
+    child.activity = :pondering(around.tick)
+  }
+}
+
+// Cocoa makes a child a little braver, and they stay a little longer.
+fn sip(edit child: Child, until: Size, spot: Vec2, around: Surroundings, edit ground: Snow) {
+  walk.settle_at(spot, edit child.body, child.number, edit ground)
+  if around.tick < until { return }
+  child.mind.take_heart()
+  child.home_time += day.ticks(20)
+  (child.is_cold, child.activity) = (false, :pondering(around.tick))
+}
+
 fn leave(edit child: Child, around: Surroundings, edit ground: Snow) {
   way = walk.way_along(around.paths.to_gate, child.body, child.number)
   walk.stride(edit child.body, way, child.number, edit ground)
-  if paths.is_at_gate(child.body.at, reach: 3.5) { child.activity = :gone }
+  if paths.distance_to_gate(child.body.at) < 3.5 { child.activity = :gone }
 }
 
 // Whether a child happened to be watching a ride. Those who are standing still see the most, and
@@ -126,6 +167,11 @@ fn leave(edit child: Child, around: Surroundings, edit ground: Snow) {
 pub fn notices(child: Child, finish: Finish, edit dice: Dice) -> Bool {
   if child.is_riding() or child.number == finish.rider { return false }
   distance = (child.body.at.x - (runs.start(finish.run).x + finish.at.x) / 2).abs()
-  attention: F32 = if child.activity is :pondering(_) | :queueing(_) { 0.7 } else { 0.3 }
+  attention: F32 = if child.activity is :pondering(_) | :queueing(_) | :sipping(..) {
+    0.7
+  } else {
+    0.3
+  }
+
   dice.chance(attention * (1 - distance / (hill.bowl_width * 1.8)))
 }

@@ -7,34 +7,53 @@ import ./snow { Snow }
 // Children come and go by these ways into the meadow.
 pub const gates: [Vec2; 3] = [vec2(5, 188), vec2(hill.width / 2, 199), vec2(hill.width - 5, 188)]
 
+// `stand` is where the cocoa stand is.
 pub type Paths {
   terrain: List<F32>,
   to_tops: List<Route>,
   pub readonly to_gate: Route,
+  pub readonly to_cocoa: Route,
+  pub readonly stand: Vec2,
   turn: Size = 0,
 } where to_tops.size == hill.bowl_count
 
-pub fn Paths.new(ground: Snow) -> Paths {
+pub fn Paths.new(ground: Snow, stand: Vec2) -> Paths {
   terrain = route.survey_terrain()
-  efforts = route.survey(ground, terrain)
+  efforts = route.survey(ground, terrain, stand)
   Paths {
     terrain,
     to_tops: List.filled_by(hill.bowl_count, bowl => route_to_top(bowl, efforts)),
-    to_gate: Route.new(efforts, at => is_at_gate(at)),
+    to_gate: route_to_gate(efforts),
+    to_cocoa: route_to_counter(stand, efforts),
+    stand,
   }
 }
 
 pub fn Paths.to_top(self, bowl: BowlId) -> read Route { @to_tops[bowl] }
 
+// Puts the stand as near to a place as it can go, with room in front for its customers.
+pub fn Paths.move_stand(edit self, to: Vec2, ground: Snow) {
+  x = to.x.clamp(12, hill.width - 12)
+  @stand = vec2(x, min(max(to.y, hill.skyline(x) + 2), hill.height - 10))
+  @to_cocoa = route_to_counter(@stand, route.survey(ground, @terrain, @stand))
+}
+
 // Works out one of the routes afresh. They take turns, so that no tick is slow.
 pub fn Paths.refresh(edit self, ground: Snow) {
-  efforts = route.survey(ground, @terrain)
-  @turn = (@turn + 1) % (hill.bowl_count + 1)
-  if @turn < hill.bowl_count {
-    @to_tops[@turn] = route_to_top(@turn, efforts)
-  } else {
-    @to_gate = Route.new(efforts, at => is_at_gate(at))
+  efforts = route.survey(ground, @terrain, @stand)
+  @turn = (@turn + 1) % (hill.bowl_count + 2)
+  match @turn {
+    0 => @to_gate = route_to_gate(efforts)
+    1 => @to_cocoa = route_to_counter(@stand, efforts)
+    else => @to_tops[@turn - 2] = route_to_top(@turn - 2, efforts)
   }
+}
+
+// Where customers stand to be served.
+pub fn counter_of(stand: Vec2) -> Vec2 { stand + vec2(0, 3) }
+
+fn route_to_counter(stand: Vec2, efforts: [F32]) -> Route {
+  Route.new(efforts, at => (at - counter_of(stand)).length_squared() < 4)
 }
 
 fn route_to_top(bowl: BowlId, efforts: [F32]) -> Route {
@@ -45,6 +64,10 @@ fn route_to_top(bowl: BowlId, efforts: [F32]) -> Route {
   )
 }
 
-pub fn is_at_gate(at: Vec2, reach: F32 = 2) -> Bool {
-  gates.any(gate => (at - gate).length_squared() < reach * reach)
+pub fn distance_to_gate(at: Vec2) -> F32 {
+  var nearest = F32.max_value()
+  for gate in gates { nearest = min(nearest, (at - gate).length_squared()) }
+  nearest.sqrt()
 }
+
+fn route_to_gate(efforts: [F32]) -> Route { Route.new(efforts, at => distance_to_gate(at) < 2) }

@@ -1,5 +1,5 @@
 // One ride down the hill. Gravity and the grooves do most of the steering.
-import shading { Vec2, direction, mix, saturate, smoothstep, vec2 }
+import shading { Vec2, direction, mix, saturate, sin, smoothstep, vec2 }
 import ./child { Body, SledKind }
 import ./day { tick_seconds }
 import ./dice { Dice }
@@ -12,7 +12,7 @@ const gravity: F32 = 11
 const drag: F32 = 0.012
 
 // A jump is pulled down harder than a slide is, so that it's a hop and not a flight.
-const jump_gravity: F32 = 34
+const jump_gravity: F32 = 28
 
 // `altitude` is measured from the ground under the snow, `air` from the top of the snow, and `rise`
 // is how fast the sled is going up.
@@ -72,13 +72,22 @@ fn pull(body: Body, kind: SledKind, ground: Snow) -> Vec2 {
   slope * -gravity + side * (lean * kind.grip * body.velocity.length() * 0.6)
 }
 
+// Leans away from something that's in the way, harder the closer it is.
+pub fn swerve(edit body: Body, obstacle: Vec2, radius: F32) {
+  (offset, side) = (obstacle - body.at, body.heading.perpendicular())
+  (ahead, aside) = (offset.dot(body.heading), offset.dot(side))
+  if not 0 < ahead < radius + 12 or aside.abs() > radius { return }
+  turn = (if aside > 0 { F32(-1) } else { F32(1) }) * (2.2 - ahead / (radius + 12))
+  body.velocity = body.velocity.rotate(direction(turn * tick_seconds))
+}
+
 fn allure(cell: Cell) -> F32 { surface.slickness(cell) - surface.roughness(cell) * 0.5 }
 
 fn slowed(body: Body, kind: SledKind, ground: Snow) -> Vec2 {
   speed = body.velocity.length()
 
   // Riders drag their heels on the meadow, so as not to run off the end of it.
-  braking = saturate((body.at.y - hill.foot + 4) / 14) * 0.9
+  braking = saturate((body.at.y - hill.foot + 7 + sin(body.at.x * 0.09 + 2) * 4) / 20) * 0.8
   friction = surface.sample(ground, body.at, cell => friction_of(cell)) * kind.friction + braking
   loss = min((friction * gravity + speed * speed * drag) * tick_seconds / max(speed, 0.1), 1)
 
@@ -104,6 +113,10 @@ fn carve(body: Body, edit ground: Snow, edit dice: Dice) {
     ground.pack(under, 5)
   }
 
+  // A sled that goes over a bump takes a little of it along, so bumps wear away.
+  ahead = hill.cell_at(tail + body.heading * 4)
+  if ground.cells[under].units() > ground.cells[ahead].units() + 25 { ground.push(under, ahead, 1) }
+
   ground.polish(under, 22)
 }
 
@@ -122,13 +135,13 @@ fn Ride.follow_surface(edit self, depth: F32) -> F32 {
 
 // The chance of coming off in this tick, from a hard landing or from hitting boot prints at speed.
 fn spill_risk(jolt: F32, speed: F32, under: Cell) -> F32 {
-  saturate((jolt - 8) * 0.05) + surface.roughness(under) * max(speed - 11, 0) * 0.004
+  saturate((jolt - 8) * 0.06) + surface.roughness(under) * max(speed - 11, 0) * 0.004
 }
 
 // Speed and jumps make a ride both more fun and more frightening. A spill is only frightening.
 pub fn Ride.impression(self, is_spill: Bool) -> Impression {
-  fright = (@top_speed - 11.5) * 8 + @air_seconds * 22
-  fun = @distance / max(@seconds, 1) * 3 + @distance * 0.15 + @air_seconds * 30
+  fright = (@top_speed - 11.5) * 8 + @air_seconds * 40
+  fun = @distance / max(@seconds, 1) * 3 + @distance * 0.15 + @air_seconds * 40
   if is_spill {
     return Impression { fright: level(fright + 25), fun: level(fun / 3), is_spill }
   }

@@ -61,3 +61,14 @@ test "a spill is more frightening and less fun than the same ride without one" {
   expect ride.impression(false) == Impression { fright: 28, fun: 45 }
   expect ride.impression(true) == Impression { fright: 53, fun: 15, is_spill: true }
 }
+
+test "a rider swerves around something that's straight ahead" {
+  var body = Body { at: vec2(100, 100), velocity: vec2(0, 15) }, nearest: F32 = 99
+  for _ in 0..90 {
+    swerve(edit body, vec2(100, 130), 8)
+    body.advance()
+    nearest = min(nearest, (body.at - vec2(100, 130)).length())
+  }
+
+  expect nearest > 7
+}

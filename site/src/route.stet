@@ -3,6 +3,7 @@
 import shading { Vec2, mix, sqrt, vec2 }
 import ./hill
 import ./runs
+import ./scenery
 import ./snow { Cell, Snow }
 import ./surface
 
@@ -26,12 +27,13 @@ pub fn survey_terrain() -> List<F32> {
   List.filled_by(square_count, square => {
     at = center_of(square)
     if at.y < hill.skyline(at.x) { return 30 }
+    if scenery.lone_pines.any(pine => (at - pine.at).length() < 4.5) { return 30 }
     hill.unevenness(at) * (if runs.is_below_a_start(at) { 4 } else { 1 })
   })
 }
 
-// The effort of crossing each square, as the snow is now.
-pub fn survey(ground: Snow, terrain: [F32]) -> List<F32> {
+// The effort of crossing each square, as the snow is now and with the cocoa stand where it is.
+pub fn survey(ground: Snow, terrain: [F32], stand: Vec2) -> List<F32> {
   ice = List.filled_by(
     square_count,
     square => surface.sample(ground, center_of(square), cell => surface.slickness(cell)),
@@ -41,7 +43,8 @@ pub fn survey(ground: Snow, terrain: [F32]) -> List<F32> {
     // Sleds come flying down the ice, so walkers keep some way from it too.
     danger = ice[square] * 10 + ice[max(square - 2, 0)..min(square + 3, square_count)].sum() * 2.5
     wading = surface.sample(ground, center_of(square), cell => effort(cell))
-    (wading + danger) * terrain[square] * F32(square_size)
+    is_in_stand = ((center_of(square) - stand + vec2(0, 2.5)) / vec2(7, 3.5)).length_squared() < 1
+    (if is_in_stand { 30 } else { wading + danger }) * terrain[square] * F32(square_size)
   })
 }
 

@@ -3,7 +3,10 @@ import ./dice { Dice }
 const goal: Vec2 = vec2(160, 100)
 
 fn route_over(ground: Snow) -> Route {
-  Route.new(survey(ground, List.filled(square_count, F32(1))), at => (at - goal).length() < 3)
+  Route.new(
+    survey(ground, List.filled(square_count, F32(1)), Vec2.zero()),
+    at => (at - goal).length() < 3,
+  )
 }
 
 // The places that someone passes on the way to the goal.

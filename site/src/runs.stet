@@ -25,6 +25,8 @@ pub fn bowl(run: RunId) -> BowlId { run / runs_per_bowl }
 
 pub fn start(run: RunId) -> Vec2 { starts[run] }
 
+pub fn flag(run: RunId) -> Vec2 { start(run) + vec2(3.2, 1) }
+
 // Anyone in this patch, on the start or just below it, is in the way of the next sled.
 pub fn is_in_the_way(run: RunId, at: Vec2) -> Bool {
   offset = at - start(run)

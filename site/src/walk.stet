@@ -26,6 +26,12 @@ pub fn stride(edit body: Body, way: Vec2, number: Size, edit ground: Snow) {
 
 pub fn stand(edit body: Body) { body.velocity = Vec2.zero() }
 
+// Strolls to a place that's close by, and then stands there.
+pub fn settle_at(place: Vec2, edit body: Body, number: Size, edit ground: Snow) {
+  if (place - body.at).length() < 0.15 { return stand(edit body) }
+  stride(edit body, way_to(place, body) * 0.6, number, edit ground)
+}
+
 // Everyone keeps a little to one side of a route, so a path has some width and can shift over time.
 pub fn way_along(route: Route, body: Body, number: Size) -> Vec2 {
   phase = body.paces * 0.05 + F32(number % 1000)
@@ -34,7 +40,7 @@ pub fn way_along(route: Route, body: Body, number: Size) -> Vec2 {
 }
 
 // Heads straight for a place, and slows down to stop there.
-pub fn way_to(place: Vec2, body: Body) -> Vec2 {
+fn way_to(place: Vec2, body: Body) -> Vec2 {
   offset = place - body.at
   offset / max(offset.length(), 1.2)
 }

@@ -9,15 +9,19 @@ import ./hill
 import ./lines { Lines }
 import ./mind { run_count }
 import ./paths { Paths }
+import ./shovel
 import ./snow { Snow }
+import ./weather { Weather }
 
 const early_birds = 400
-const ticks_between_routes = 12
+const ticks_between_routes = 15
+const first_stand: Vec2 = vec2(91, 172)
 
 pub type World {
   pub readonly snow: Snow,
   pub readonly crowd: Crowd = Crowd(),
   pub readonly tick: Size = 0,
+  pub readonly weather: Weather = Weather(),
   paths: Paths,
   dice: Dice,
 }
@@ -25,7 +29,7 @@ pub type World {
 // The day begins with some children already at the top, and others on their way up.
 pub fn World.new(seed: u32) -> World {
   fresh = Snow.new(12, 60)
-  var world = World { paths: Paths.new(fresh), snow: fresh, dice: Dice.new(seed) }
+  var world = World { paths: Paths.new(fresh, first_stand), snow: fresh, dice: Dice.new(seed) }
   for early in 0..early_birds {
     at = early_place(early, edit world.dice)
     arrivals.welcome(edit world.crowd, at, 0, edit world.dice)
@@ -45,6 +49,15 @@ fn early_place(early: Int, edit dice: Dice) -> Vec2 {
 
 pub fn World.hour(self) -> F32 { day.hour(@tick) }
 
+// Does one tick's work on a bump.
+pub fn World.heap_snow(edit self, at: Vec2) { shovel.heap(at, edit @snow, edit @dice) }
+
+pub fn World.send_flurry(edit self, at: Vec2) { @weather.send_flurry(hill.confine(at)) }
+
+pub fn World.stand(self) -> Vec2 { @paths.stand }
+
+pub fn World.move_stand(edit self, to: Vec2) { @paths.move_stand(to, @snow) }
+
 pub fn World.step(edit self) {
   @tick += 1
   if @tick % ticks_between_routes == 0 { @paths.refresh(@snow) }
@@ -54,14 +67,8 @@ pub fn World.step(edit self) {
   }
 
   @move_children()
-  @weather_some_snow()
+  @weather.step(@tick, edit @snow, edit @dice)
   @crowd.see_off()
-}
-
-// The wind slowly dulls whatever isn't being used. Each tick takes one row of cells.
-fn World.weather_some_snow(edit self) {
-  row = @tick % snow.rows
-  for column in 0..snow.columns { @snow.fade(row * snow.columns + column, 40) }
 }
 
 fn World.move_children(edit self) {

@@ -23,8 +23,8 @@ test "by dusk thousands have come, and the grooves and stairways they wore are s
   run_for(edit world, 250)
   expect day.clock(world.tick) == "17:20" and world.crowd.arrived > 2000
 
-  // The grooves have outlasted everyone who was here in the first minute.
-  expect world.crowd.children.all(child => child.number > 800)
+  // The grooves have outlasted those who cut them, apart from a few who lingered over cocoa.
+  expect world.crowd.children.count(child => child.number < early_birds) <= early_birds / 100
 
   face = face_cells(world)
   grooves = face.filter(cell => surface.slickness(cell) > 0.5)
@@ -74,4 +74,65 @@ test "children learn about runs that they've never ridden" {
   run_for(edit world, 20)
   onlookers = world.crowd.children.filter(child => child.rides == 0 and child.number < 400)
   expect onlookers.count(child => child.mind.beliefs.any(belief => belief.rides_seen > 0)) > 200
+}
+
+test "a bump throws sleds into the air, spills some, and makes its runs look scarier" {
+  set_time_limit(2m)
+  var plain = World.new(4), bumpy = World.new(4), most_fallen = 0, most_flying = 0
+  run_for(edit plain, 45)
+  for tick in 0..day.ticks(45) {
+    if tick < 60 { bumpy.heap_snow(vec2(199, 72)) }
+    bumpy.step()
+    most_fallen =
+      max(most_fallen, bumpy.crowd.children.count(child => child.activity is :fallen(_)))
+    most_flying = max(most_flying, bumpy.crowd.children.count(child => is_flying(child)))
+  }
+
+  expect most_flying >= 1 and most_fallen >= 1
+  expect believed_fright(bumpy, 12) > believed_fright(plain, 12) + 5
+}
+
+fn is_flying(child: Child) -> Bool { child.activity is :riding(ride) and ride.air > 1 }
+
+fn believed_fright(world: World, run: mind.RunId) -> Int {
+  seen = world.crowd.children
+    .map(child => child.mind.beliefs[run])
+    .filter(belief => belief.rides_seen > 0)
+  seen.sum(belief => belief.fright) / seen.size
+}
+
+test "children gather at the cocoa stand, and wear a path to it wherever it's moved" {
+  set_time_limit(2m)
+  var world = World.new(5)
+  run_for(edit world, 40)
+  expect sipping_near(world, first_stand) >= 5
+
+  moved = vec2(232, 150)
+  trodden_before = trodden_near(world, moved)
+  world.move_stand(moved)
+  run_for(edit world, 60)
+  expect sipping_near(world, moved) >= 5 and sipping_near(world, first_stand) == 0
+  expect trodden_near(world, moved) > trodden_before + 30
+}
+
+fn trodden_near(world: World, place: Vec2) -> Int {
+  var count = 0
+  for id, cell in world.snow.cells {
+    if (hill.center_of(id) - place).length() < 15 and surface.roughness(cell) > 0.5 { count += 1 }
+  }
+
+  count
+}
+
+fn sipping_near(world: World, stand: Vec2) -> Int {
+  world.crowd.children.count(
+    child => child.activity is :sipping(..) and (child.body.at - stand).length() < 20
+  )
+}
+
+test "the stand stays on the snow, wherever it's dropped" (x: i16, y: i16) {
+  var moved = Paths.new(Snow.new(0, 0), first_stand)
+  moved.move_stand(vec2(F32(x), F32(y)), Snow.new(0, 0))
+  counter = paths.counter_of(moved.stand)
+  expect hill.confine(moved.stand) == moved.stand and hill.confine(counter) == counter
 }

@@ -1,29 +1,62 @@
 // Everything that stands on the snow. It's all drawn in one go, from the back to the front.
-import shading { Quad, Rgb, Rgba, Vec2 }
+import shading { Camera2d, Quad, Rgb, Rgba, Vec2, smoothstep, vec2 }
+import ../child { Child }
+import ../mind { run_count }
+import ../paths
+import ../runs
+import ../scenery
 import ../world { World }
 import ./ink { Ink }
 import ./kid { Kid }
 import ./light { Light, develop }
+import ./props
 
-pub type Shape = kid(Kid)
+pub type Shape = kid(Kid) | pine(height: F32) | flag(is_blocked: Bool) | lamp | stand
 
 // `at` is where it touches the snow.
-pub data Figure { at: Vec2, shape: Shape }
+pub data Figure { at: Vec2, shape: Shape, opacity: F32 = 1 }
 
-// `ahead` is the seconds that have passed since the last tick, so that motion looks smooth.
-pub fn gather(world: World, ahead: F32) -> List<Figure> {
-  var figures = world.crowd.children.map(child => Figure {
-    at: child.body.at + child.body.velocity * ahead,
-    shape: :kid(Kid.of(child)),
-  })
+// The figures that never change.
+pub fn fixtures() -> List<Figure> {
+  var pines = scenery.woods()
+  pines.extend(scenery.lone_pines)
+  pines.map(pine => Figure { at: pine.at, shape: :pine(pine.height) })
+    + scenery.lamps().map(at => Figure { at, shape: :lamp })
+}
 
+// The figures that are in view. `ahead` is the seconds that have passed since the last tick, so
+// that motion looks smooth.
+pub fn gather(world: World, fixed: [Figure], ahead: F32, camera: Camera2d) -> List<Figure> {
+  var figures = world.crowd.children.map(child => figure_of(child, ahead))
+  figures.extend(fixed)
+  figures.push(Figure { at: world.stand(), shape: :stand })
+  for run in 0..run_count {
+    figures.push(Figure { at: runs.flag(run), shape: :flag(world.crowd.is_blocked(run)) })
+  }
+
+  // The margin is for whatever stands outside the view, but reaches into it or casts light there.
+  middle = camera.top_left + camera.size / 2
+  figures.retain(
+    figure => ((figure.at - middle).abs() - camera.size / 2).max(Vec2.zero()).length_squared()
+      < 30 * 30
+  )
   figures.sort_by(figure => figure.at.y)
   figures
+}
+
+// Children fade in and out at the gates.
+fn figure_of(child: Child, ahead: F32) -> Figure {
+  at = child.body.at + child.body.velocity * ahead
+  Figure { at, shape: :kid(Kid.of(child)), opacity: smoothstep(3, 6, paths.distance_to_gate(at)) }
 }
 
 pub fn Figure.quad(self) -> Quad {
   match @shape {
     :kid(kid) => kid.quad(@at)
+    :pine(height) => props.quad(@at, height * 0.64, height)
+    :flag(_) => props.quad(@at + vec2(1, 0), 3, 5)
+    :lamp => props.quad(@at, 2, 8.5)
+    :stand => props.quad(@at, 13.5, 14.5)
   }
 }
 
@@ -32,9 +65,16 @@ pub fn Figure.color_at(self, at: Vec2, light: Light, lamplight: Rgb, blur: F32) 
   var ink = Ink { blur }
   match @shape {
     :kid(kid) => kid.paint(edit ink, at - @at, light.darkness)
+    :pine(height) => props.paint_pine(edit ink, at - @at, height, light.seconds)
+    :flag(is_blocked) => props.paint_flag(edit ink, at - @at, is_blocked, light.seconds + @at.x)
+    :lamp => props.paint_lamp(edit ink, at - @at, light.darkness)
+    :stand => props.paint_stand(edit ink, at - @at, light.darkness, light.seconds)
   }
 
   if ink.paint.a == 0 { return none }
-  lit = ink.paint.rgb() / ink.paint.a * (light.on(0.95) + lamplight + 0.05) + ink.glow
-  develop(lit).opaque() * ink.paint.a
+
+  // Coats keep some of their color after dark, so that the children can still be told apart.
+  least_light: F32 = if @shape is :kid(_) { 0.06 + light.darkness * 0.2 } else { 0.02 }
+  lit = (ink.paint.rgb() * (light.on(0.95) + lamplight + least_light) + ink.glow) / ink.paint.a
+  develop(lit).opaque() * (ink.paint.a * @opacity)
 }

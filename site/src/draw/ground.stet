@@ -1,5 +1,7 @@
 // The snow itself.
-import shading { Rgb, Rgba, Vec2, Vec3, floor, fract, noise, rgb, saturate, sin, smoothstep, sqrt, vec2 }
+import shading {
+  Rgb, Rgba, Vec2, Vec3, floor, fract, noise, rgb, saturate, sin, smoothstep, sqrt, vec2,
+}
 import ../hill
 import ./light { Light }
 import ./sky
@@ -41,7 +43,7 @@ fn stairs(at: Vec2, print: F32, exposure: F32, light: Light) -> Rgb {
 fn ice(at: Vec2, patch: Patch, scratch: F32, light: Light) -> Rgb {
   sheen = noise(vec2(at.x * 0.05, at.y * 0.06 - light.seconds * 0.12) + patch.slope * 1.5)
   gleam = smoothstep(0.5, 0.95, sheen) * smoothstep(0.4, 1, patch.slickness)
-  body = light.palette.ice.mix(light.palette.horizon, 0.3 - patch.slickness * 0.25)
+  body = light.palette.ice.mix(light.palette.horizon, 0.22 - patch.slickness * 0.2)
   body * (0.4 + patch.slickness * 0.2 + scratch * 0.55)
     + (light.palette.horizon + body) * (gleam * (0.2 + scratch * 0.6))
 }

@@ -17,6 +17,7 @@ pub data Kid {
   coat: Rgb,
   sled: SledKind,
   looks: F32,
+  has_cocoa: Bool,
 }
 
 const coats: [Rgb; 5] = [
@@ -40,6 +41,7 @@ pub fn Kid.of(child: Child) -> Kid {
     coat: coat_for(child.mind.nerve),
     sled: child.sled.kind,
     looks: random(child.number + 7),
+    has_cocoa: child.activity is :sipping(..),
   }
 
   // A child who has nerve to spare rides with their arms in the air.
@@ -85,6 +87,11 @@ pub fn Kid.paint(self, edit ink: Ink, from_feet: Vec2, darkness: F32) {
 
   @paint_limbs(edit ink, hips)
   @paint_body(edit ink, hips)
+  if @has_cocoa {
+    ink.fill(box(hips, vec2(0.3, -0.85), vec2(0.2, 0.22)), shading.white)
+    ink.fill(box(hips, vec2(0.3, -1.05), vec2(0.16, 0.06)), rgb(0.15, 0.05, 0.02))
+  }
+
   if @has_lantern() and darkness > 0 {
     flame = disk(hips, vec2(0.75, 0.05 - @cheer * 1.7), 0.28 * darkness)
     ink.fill(flame, shading.black)

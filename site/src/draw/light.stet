@@ -11,7 +11,7 @@ const dawn = Palette {
   ambient: rgb(0.3, 0.4, 0.66),
   zenith: srgb(0x6f8fd0),
   horizon: srgb(0xffd2b0),
-  ice: rgb(0.2, 0.42, 0.8),
+  ice: rgb(0.2, 0.52, 1.15),
 }
 
 const noon = Palette {
@@ -19,7 +19,7 @@ const noon = Palette {
   ambient: rgb(0.33, 0.46, 0.72),
   zenith: srgb(0x4f9be6),
   horizon: srgb(0xcfe8fa),
-  ice: rgb(0.1, 0.46, 0.82),
+  ice: rgb(0.13, 0.58, 1.2),
 }
 
 const sunset = Palette {

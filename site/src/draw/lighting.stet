@@ -2,9 +2,10 @@
 // which has the lamplight as its color and the shade as its alpha.
 import shading { Quad, Rgb, Rgba, Vec2, black, rgb, smoothstep, vec2 }
 import ./figures { Figure }
+import ./kid { Kid }
 import ./light { Light }
 
-pub const lantern = rgb(1, 0.5, 0.16)
+const lantern = rgb(1, 0.5, 0.16)
 
 // A shadow narrows toward its tip by `taper`, from 0 to 1. A pool is round, and has no shade.
 pub data Splash { quad: Quad, light: Rgb = black, shade: F32 = 0, taper: F32 = 0 }
@@ -13,16 +14,29 @@ pub fn gather(figures: [Figure], light: Light) -> List<Splash> {
   var splashes = List<Splash>()
   for figure in figures {
     match figure.shape {
-      :kid(kid) => {
-        splashes.push(shadow(figure.at, if kid.pose == :upright { 3 } else { 2.2 }, 0.8, 0, light))
-        if light.darkness > 0 and kid.has_lantern() {
-          splashes.push(pool(figure.at, 6, lantern * (light.darkness * 0.3)))
-        }
+      :kid(kid) => add_kid(edit splashes, figure, kid, light)
+      :pine(height) => splashes.push(shadow(figure.at, height, height * 0.42, 1, light))
+      :flag(_) => splashes.push(shadow(figure.at, 4.5, 0.3, 0, light))
+      :lamp => {
+        splashes.push(shadow(figure.at, 8, 0.3, 0, light))
+        splashes.push(pool(figure.at, 21, lantern * (light.darkness * 0.8)))
+      }
+      :stand => {
+        splashes.push(shadow(figure.at, 10, 4.5, 0, light))
+        splashes.push(pool(figure.at + vec2(0, 3), 28, lantern * (light.darkness * 1.2)))
       }
     }
   }
 
   splashes
+}
+
+fn add_kid(edit splashes: List<Splash>, figure: Figure, kid: Kid, light: Light) {
+  if figure.opacity < 0.5 { return }
+  splashes.push(shadow(figure.at, if kid.pose == :upright { 3 } else { 2.2 }, 0.95, 0, light))
+  if light.darkness > 0 and kid.has_lantern() {
+    splashes.push(pool(figure.at, 7, lantern * (light.darkness * 0.36)))
+  }
 }
 
 fn shadow(foot: Vec2, height: F32, half_width: F32, taper: F32, light: Light) -> Splash {

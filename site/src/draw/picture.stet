@@ -15,9 +15,11 @@ import ./snow_map { SnowMap }
 import ./tracks { Tracks }
 
 // What the GPU keeps from one frame to the next. `shown_tick` is the tick that the map shows.
-pub type Picture { map: SnowMap, tracks: Tracks, shown_tick: Size? = none }
+pub type Picture { map: SnowMap, tracks: Tracks, fixtures: List<Figure>, shown_tick: Size? = none }
 
-pub fn Picture.new() -> Picture { Picture { map: SnowMap(), tracks: Tracks() } }
+pub fn Picture.new() -> Picture {
+  Picture { map: SnowMap(), tracks: Tracks(), fixtures: figures.fixtures() }
+}
 
 // Call this after each tick, so that no track is missed between frames.
 pub fn Picture.record(edit self, world: World) { @tracks.record(world) }
@@ -35,7 +37,7 @@ pub fn Picture.draw(
 
   var frame = g.Frame.new(canvas)
   light = Light.new(world.hour(), F32(world.tick % day.ticks_per_day) * day.tick_seconds + ahead)
-  standing = figures.gather(world, ahead)
+  standing = figures.gather(world, @fixtures, ahead, camera)
   layers = Layers {
     map: @map,
     marks: @tracks.texture,

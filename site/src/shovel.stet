@@ -1,0 +1,29 @@
+// Building a bump. Its snow is scraped up from a ring around it, so none is added to the hill.
+import math { tau }
+import shading { Vec2, direction }
+import ./dice { Dice }
+import ./hill
+import ./snow { Snow }
+
+pub const bump_radius: F32 = 4.5
+pub const reach: F32 = 11
+
+// A bump's peak stands at most this many units above the snow that it's built from.
+const tallest = 105
+
+// Does one tick's work on the bump at a place.
+pub fn heap(center: Vec2, edit ground: Snow, edit dice: Dice) {
+  for _ in 0..260 {
+    from = center + direction(dice.roll() * F32(tau)) * dice.between(bump_radius + 1.5, reach)
+    spread = dice.roll().sqrt()
+    to = center + direction(dice.roll() * F32(tau)) * (spread * bump_radius)
+    if from != hill.confine(from) or to != hill.confine(to) { continue }
+
+    // Snow is only added where the bump is still short of a smooth dome.
+    (source, target) = (hill.cell_at(from), hill.cell_at(to))
+    wanted = F32(tallest) * shading.smoothstep(1.1, 0, spread)
+    if F32(ground.cells[target].units() - ground.cells[source].units()) >= wanted { continue }
+    ground.push(source, target, 1)
+    ground.pack(target, 2)
+  }
+}

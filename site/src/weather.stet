@@ -1,0 +1,68 @@
+// Falling snow, and what time does to the snow that's lying.
+import math { tau }
+import shading { Vec2, direction, smoothstep, vec2 }
+import ./day { tick_seconds }
+import ./dice { Dice }
+import ./hill
+import ./snow { CellId, Snow, cell_count, columns }
+
+pub const flurry_radius: F32 = 20
+const flurry_seconds: F32 = 7
+pub const most_flurries = 12
+const wind: Vec2 = vec2(1.6, 0.2)
+
+// A flurry drifts with the wind, and snows on a circle around `at`.
+pub data Flurry { at: Vec2, age: F32 = 0 }
+
+// How hard it's snowing, from 0 to 1.
+pub fn Flurry.strength(self) -> F32 {
+  smoothstep(-0.2, 0.6, @age) * smoothstep(flurry_seconds, flurry_seconds - 2.5, @age)
+}
+
+// How hard it's snowing on the whole hill, from 0 to 1. It does each night, once everyone has gone.
+pub fn snowfall(hour: F32) -> F32 { smoothstep(22, 24, hour) * smoothstep(31, 28, hour) }
+
+pub type Weather { pub readonly flurries: List<Flurry> = [] }
+
+pub fn Weather.new() -> Weather { Weather {} }
+
+// Starts a flurry, unless the sky is full or one has only just started close by.
+pub fn Weather.send_flurry(edit self, at: Vec2) {
+  if @flurries.size >= most_flurries { return }
+  if @flurries.any(other => other.age < 1.5 and (other.at - at).length() < flurry_radius) { return }
+  @flurries.push(Flurry { at })
+}
+
+pub fn Weather.step(edit self, tick: Size, edit ground: Snow, edit dice: Dice) {
+  for edit flurry in @flurries {
+    flurry.at += wind * tick_seconds
+    flurry.age += tick_seconds
+    for _ in 0..(flurry.strength() * 90).to_int_clamped() {
+      offset = direction(dice.roll() * F32(tau)) * (dice.roll().pow(0.62) * flurry_radius)
+      land(hill.cell_at(flurry.at + offset), edit ground)
+    }
+  }
+
+  @flurries.retain(flurry => flurry.age < flurry_seconds)
+
+  // Stepping by a large prime visits every cell in turn, so the night's snow lies evenly.
+  for flake in 0..(snowfall(day.hour(tick)) * 900).to_int_clamped() {
+    land((tick * 900 + flake) % cell_count * 7919 % cell_count, edit ground)
+  }
+
+  for column in 0..columns { age(tick % snow.rows * columns + column, edit ground) }
+}
+
+// New snow hides the finish under it, and blurs it a little for good.
+fn land(cell: CellId, edit ground: Snow) {
+  ground.fall(cell)
+  ground.fade(cell, 45)
+}
+
+// The wind dulls whatever isn't being used, and deep snow settles under its own weight.
+fn age(cell: CellId, edit ground: Snow) {
+  ground.fade(cell, 40)
+  ground.pack(cell, max(ground.cells[cell].loose - deepest_powder, 0).ceil_div(2))
+}
+
+const deepest_powder = 12
