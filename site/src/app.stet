@@ -1,20 +1,29 @@
-// The page: it steps the world 30 times a second, and draws it on each frame.
+// The page: it passes what the viewer does to the world, steps the world, and draws it.
 import browser
 import gpu
 import graphics
-import ./camera { Camera }
-import ./day
+import widgets/shortcuts
+import widgets/tooltips
+import ./controls
 import ./draw/picture { Picture }
-import ./world { World }
+import ./panels
+import ./report { Tally }
+import ./session { Session }
+
+// A hidden tab gets no frames, so no frame counts for more seconds than this.
+const longest_frame = 0.1
 
 var screen: HTMLCanvasElement? = none
 var has_gpu: Bool? = none
+var gpus_found = 0
+var tally: Tally? = none
 
 // A browser may take its GPU away, as after a long sleep, and then have none for a while.
 task find_gpu {
   loop {
     @has_gpu = await gpu.start()
     if @has_gpu == true {
+      @gpus_found += 1
       await gpu.lost()
       @has_gpu = none
     }
@@ -23,32 +32,57 @@ task find_gpu {
   }
 }
 
+// The session outlasts any one GPU, so the hill remembers even if its picture is lost.
 task play {
-  run while @has_gpu == true and @screen is some(canvas)
+  run while @gpus_found > 0 and @screen is some(canvas)
 
-  var world = World.new(1), camera = Camera {}, picture = Picture()
-  var last_frame = await Window.next_frame(), unspent = day.tick_seconds / 2
+  var session = Session.new(1), picture = Picture(), picture_gpu = @gpus_found
+  var last_frame = await Window.next_frame()
   loop {
     now = await Window.next_frame()
-
-    // A hidden tab gets no frames, so the gap is limited.
-    unspent += F32(min(now - last_frame, 100.0) / 1000.0)
-    last_frame = now
-    while unspent >= day.tick_seconds {
-      world.step()
-      picture.record(world)
-      unspent -= day.tick_seconds
-    }
+    seconds = F32(min((now - replace(edit last_frame, now)) / 1000.0, longest_frame))
+    if @has_gpu != true { continue }
+    if replace(edit picture_gpu, @gpus_found) != @gpus_found { picture = Picture() }
 
     graphics.resize_to_display(canvas)
-    camera.resize(F64(canvas.client_width), F64(canvas.client_height))
-    picture.draw(canvas, world, unspent, camera.view())
+    controls.resize(F64(canvas.client_width), F64(canvas.client_height))
+    if controls.take_press() is some(at) { session.press(controls.tool, at) }
+    if controls.held() is some(at) { session.hold(controls.tool, at, seconds) }
+    session.pass(seconds * controls.pace.speed, world => picture.record(world))
+
+    picture.draw(canvas, session.world, session.unspent, controls.camera.view())
+    @tally = report.tally(session.world)
   }
 }
 
 view Page() {
-  <main>
-    <canvas role="img" aria-label="A snowy hill." on.mount={@screen = element}></canvas>
-    if @has_gpu == false { <p>"This page needs WebGPU."</p> }
+  var listener = shortcuts.Listener()
+
+  <main
+    class="dark"
+    on.keydown={if @listener.press(event, panels.commands) is some(order) { panels.obey(order) }}
+  >
+    <canvas
+      class="using-{controls.tool.name}"
+      role="application"
+      aria-label="A snowy hill, where children ride sleds down polished grooves and climb back up. The arrow keys, plus and minus move the view, and Enter uses the chosen tool in the middle of it."
+      tabindex="0"
+      on.mount={@screen = element}
+      on.keydown={controls.press_key(event)}
+      on.pointerdown={controls.press(event)}
+      on.pointermove={controls.move(event)}
+      on.pointerup={controls.lift(event)}
+      on.pointercancel={controls.cancel(event)}
+      on.pointerleave={controls.leave()}
+      on.wheel.prevent={controls.scroll(event)}
+    ></canvas>
+    if @has_gpu == false {
+      <p class="alert">"This page needs WebGPU."</p>
+    } else if @tally is some(tally) {
+      <panels.Heading tally={tally}/>
+      <panels.Toolbar/>
+    }
+
+    <tooltips.Tooltips/>
   </main>
 }

@@ -1,12 +1,14 @@
 import shading { Vec2, vec2 }
-import test_tabs { open_tab }
+import test_tabs { css, open_tab, wait }
+import ./day
 import ./hill
+import ./mind
 import ./runs
 import ./scenery
 import ./snow { Cell }
 import ./surface
 import ./viewing { Viewing, brightness }
-import ./mind
+import ./world { World }
 
 with test_tabs
 
@@ -37,24 +39,24 @@ test "a white hill stands under a blue sky, with its pines, their shadows and th
   expect brightness(view.color_at(pine.at + vec2(5, 2.3))) + 15
     < brightness(view.color_at(pine.at + vec2(5, 8)))
 
-  mug = view.color_at(view.twin.stand() - vec2(0, 10.4))
+  mug = view.color_at(view.world().stand() - vec2(0, 10.4))
   expect mug.r > mug.g + 100
 }
 
 test "grooves are blue and paths are dull by day, and at dusk the grooves shine gold" {
   set_time_limit(10m)
   var view = Viewing.open()
-  view.play(900)
-  for at in places_where(view.twin, cell => surface.slickness(cell) > 0.85) {
+  view.play(240, pace: :fast)
+  for at in places_where(view.world(), cell => surface.slickness(cell) > 0.85) {
     expect view.color_at(at).b > view.color_at(at).r + 40
   }
 
-  for at in places_where(view.twin, cell => surface.roughness(cell) > 0.9) {
+  for at in places_where(view.world(), cell => surface.roughness(cell) > 0.8) {
     expect brightness(view.color_at(at)) < 222 and view.color_at(at).b < view.color_at(at).r + 40
   }
 
-  view.play(1600)
-  for at in places_where(view.twin, cell => surface.slickness(cell) > 0.85) {
+  view.play(255, pace: :fast)
+  for at in places_where(view.world(), cell => surface.slickness(cell) > 0.85) {
     expect view.color_at(at).r > 200 and view.color_at(at).r > view.color_at(at).b + 40
   }
 
@@ -64,8 +66,8 @@ test "grooves are blue and paths are dull by day, and at dusk the grooves shine 
 test "each child is drawn where they are, in a coat that shows their nerve, and so are the flags" {
   set_time_limit(4m)
   var view = Viewing.open()
-  view.play(80)
-  children = view.twin.crowd.children
+  view.play(40)
+  children = view.world().crowd.children
   var reds = 0, blues = 0
   for child in children {
     if children.count(other => (other.body.at - child.body.at).length() < 4) > 1 { continue }
@@ -90,8 +92,64 @@ test "each child is drawn where they are, in a coat that shows their nerve, and 
       continue
     }
 
-    expect (view.color_at(cloth).r > view.color_at(cloth).g) == view.twin.crowd.is_blocked(run)
+    expect (view.color_at(cloth).r > view.color_at(cloth).g) == view.world().crowd.is_blocked(run)
   }
+}
+
+test "the heading tells the time and counts the children, and a pause stops the clock" {
+  set_time_limit(4m)
+  var view = Viewing.open()
+  view.play(25, pace: :fast)
+  (crowd, rides) = (view.world().crowd, view.world().history.rides())
+  expect view.tab.texts(css(".clock")) == ["Day 1, 9:30"] and rides > 50
+  expect view.tab.texts(css(".tally dd")) == ["{crowd.children.size}", "{crowd.arrived}", "{rides}"]
+
+  view.tab.press("5")
+  wait(6s)
+  expect view.tab.texts(css(".clock")) == ["Day 1, 9:30"]
+}
+
+test "a bump and the cocoa stand appear where they're put" {
+  set_time_limit(4m)
+  var view = Viewing.open()
+  view.play(1, pace: :paused)
+  (bump, stand) = (vec2(140, 110), vec2(215, 112))
+  (behind_bump, mug) = (bump + vec2(4, 1.5), stand - vec2(0, 10.4))
+  before = view.color_at(behind_bump)
+  expect view.color_at(mug).g > 150
+
+  view.use(:bump, bump)
+  view.play(1, pace: :paused)
+  expect brightness(view.color_at(behind_bump)) + 20 < brightness(before)
+
+  view.use(:cocoa, stand)
+  expect view.tab.is_visible("Press where the cocoa stand should go.")
+  view.play(1, pace: :paused)
+  expect view.color_at(mug).r > view.color_at(mug).g + 100
+}
+
+test "zooming in enlarges the picture about its middle" {
+  set_time_limit(4m)
+  var view = Viewing.open()
+  view.play(1, pace: :paused)
+  (pine, middle) = (scenery.lone_pines[4], vec2(160, 100))
+  enlarged = middle + (pine.at - vec2(1, pine.height * 0.14) - middle) * 2
+  view.tab.click("Zoom in")
+  view.play(1, pace: :paused)
+  expect view.color_at(enlarged).g > view.color_at(enlarged).r + 20
+  expect brightness(view.color_at(enlarged)) < 120
+}
+
+test "the day carries on, and is drawn again, after the GPU is lost" {
+  set_time_limit(4m)
+  var view = Viewing.open()
+  view.play(25, pace: :fast)
+  view.tab.click("Pause")
+  view.tab.lose_gpu(missing_for: 1s)
+  wait(5s)
+  view.play(1, pace: :paused)
+  expect view.tab.texts(css(".clock")) == ["Day 1, 9:30"]
+  expect view.color_at(vec2(190, 20)).b > 200
 }
 
 test "a browser with no GPU is told what it needs" {

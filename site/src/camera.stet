@@ -4,14 +4,19 @@ import extra/gestures { Motion }
 import extra/zoomable/zoom { Extent, Zoom }
 import ./hill
 
-pub const most_zoom = 8.0
+pub const most_zoom = 6.0
 
 pub data Camera { zoom: Zoom = Zoom.new(), width: F64 = 960.0, height: F64 = 600.0 }
 
 // How many pixels one unit of the hill takes when all of it is shown.
 fn Camera.fit(self) -> F64 { min(@width / F64(hill.width), @height / F64(hill.height)) }
 
+// The whole hill would be tiny in a tall window, so one that has just become tall is zoomed in.
 pub fn Camera.resize(edit self, width: F64, height: F64) {
+  if height > width and @height <= @width {
+    @zoom = Zoom.new(scale: 1.25 * height / max(width, 1.0), x: 0.5)
+  }
+
   (@width, @height) = (max(width, 1.0), max(height, 1.0))
   @follow(Motion { x: 0.0, y: 0.0 })
 }
@@ -26,7 +31,12 @@ pub fn Camera.follow(edit self, motion: Motion) {
 pub fn Camera.view(self) -> Camera2d {
   size = vec2(F32(@width), F32(@height)) / F32(@fit() * @zoom.scale)
   middle = vec2(F32(@zoom.x) * hill.width, F32(@zoom.y) * hill.height)
-  Camera2d { top_left: middle - size / 2, size }
+
+  // Any height that's left over goes to the sky.
+  Camera2d {
+    top_left: vec2(middle.x - size.x / 2, min(middle.y - size.y / 2, hill.height - size.y)),
+    size,
+  }
 }
 
 pub fn Camera.place_under(self, x: F64, y: F64) -> Vec2 {
@@ -38,4 +48,11 @@ test "the whole hill shows at first, in the middle of a wide window" {
   camera.resize(1000.0, 400.0)
   expect camera.view() == Camera2d { top_left: vec2(-90, 0), size: vec2(500, 200) }
   expect camera.place_under(500.0, 100.0) == vec2(160, 50)
+}
+
+test "a phone's window is filled by a part of the hill, which reaches its bottom" {
+  var camera = Camera {}
+  camera.resize(400.0, 800.0)
+  view = camera.view()
+  expect view.size.x.is_near(128, 0.01) and (view.top_left.y + view.size.y).is_near(200, 0.01)
 }

@@ -34,7 +34,8 @@ pub fn Paths.to_top(self, bowl: BowlId) -> read Route { @to_tops[bowl] }
 // Puts the stand as near to a place as it can go, with room in front for its customers.
 pub fn Paths.move_stand(edit self, to: Vec2, ground: Snow) {
   x = to.x.clamp(12, hill.width - 12)
-  @stand = vec2(x, min(max(to.y, hill.skyline(x) + 2), hill.height - 10))
+  place = vec2(x, min(max(to.y, hill.skyline(x) + 2), hill.height - 10))
+  if replace(edit @stand, place) == place { return }
   @to_cocoa = route_to_counter(@stand, route.survey(ground, @terrain, @stand))
 }
 

@@ -117,7 +117,8 @@ fn carve(body: Body, edit ground: Snow, edit dice: Dice) {
   ahead = hill.cell_at(tail + body.heading * 4)
   if ground.cells[under].units() > ground.cells[ahead].units() + 25 { ground.push(under, ahead, 1) }
 
-  ground.polish(under, 22)
+  // The first sleds make the most difference.
+  ground.polish(under, 38 - ground.cells[under].polish / 40)
 }
 
 // Keeps the sled on the snow, unless the snow drops away faster than the sled can fall. Returns how

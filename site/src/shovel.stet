@@ -5,15 +5,17 @@ import ./dice { Dice }
 import ./hill
 import ./snow { Snow }
 
-pub const bump_radius: F32 = 4.5
-pub const reach: F32 = 11
+pub const bump_radius: F32 = 5
+pub const reach: F32 = 12
 
 // A bump's peak stands at most this many units above the snow that it's built from.
-const tallest = 105
+const tallest = 115
 
-// Does one tick's work on the bump at a place.
-pub fn heap(center: Vec2, edit ground: Snow, edit dice: Dice) {
-  for _ in 0..260 {
+const shovelfuls_per_second: F32 = 9000
+
+// Works on the bump at a place for some time.
+pub fn heap(center: Vec2, seconds: F32, edit ground: Snow, edit dice: Dice) {
+  for _ in 0..(seconds * shovelfuls_per_second).to_int_clamped() {
     from = center + direction(dice.roll() * F32(tau)) * dice.between(bump_radius + 1.5, reach)
     spread = dice.roll().sqrt()
     to = center + direction(dice.roll() * F32(tau)) * (spread * bump_radius)

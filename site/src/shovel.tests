@@ -2,7 +2,7 @@ import shading { vec2 }
 
 fn heap_for(ticks: Int, center: Vec2) -> Snow {
   var ground = Snow.new(12, 60), dice = Dice.new(1)
-  for _ in 0..ticks { heap(center, edit ground, edit dice) }
+  for _ in 0..ticks { heap(center, 1.0 / 30.0, edit ground, edit dice) }
   ground
 }
 

@@ -6,6 +6,7 @@ import ./day { tick_seconds }
 import ./dice { Dice }
 import ./habits { Surroundings }
 import ./hill
+import ./history { History }
 import ./lines { Lines }
 import ./mind { run_count }
 import ./paths { Paths }
@@ -13,15 +14,18 @@ import ./shovel
 import ./snow { Snow }
 import ./weather { Weather }
 
-const early_birds = 400
+const early_birds = 480
 const ticks_between_routes = 15
 const first_stand: Vec2 = vec2(91, 172)
 
+// `revision` goes up whenever the snow may have changed.
 pub type World {
   pub readonly snow: Snow,
   pub readonly crowd: Crowd = Crowd(),
   pub readonly tick: Size = 0,
   pub readonly weather: Weather = Weather(),
+  pub readonly history: History = History(),
+  pub readonly revision: Size = 0,
   paths: Paths,
   dice: Dice,
 }
@@ -44,13 +48,15 @@ fn early_place(early: Int, edit dice: Dice) -> Vec2 {
     return vec2(x, hill.brow(x) - dice.between(2, 9))
   }
 
-  vec2(dice.between(10, hill.width - 10), dice.between(hill.foot - 25, hill.height))
+  vec2(dice.between(10, hill.width - 10), dice.between(hill.foot - 50, hill.height))
 }
 
 pub fn World.hour(self) -> F32 { day.hour(@tick) }
 
-// Does one tick's work on a bump.
-pub fn World.heap_snow(edit self, at: Vec2) { shovel.heap(at, edit @snow, edit @dice) }
+pub fn World.heap_snow(edit self, at: Vec2, seconds: F32) {
+  shovel.heap(at, seconds, edit @snow, edit @dice)
+  @revision += 1
+}
 
 pub fn World.send_flurry(edit self, at: Vec2) { @weather.send_flurry(hill.confine(at)) }
 
@@ -60,6 +66,7 @@ pub fn World.move_stand(edit self, to: Vec2) { @paths.move_stand(to, @snow) }
 
 pub fn World.step(edit self) {
   @tick += 1
+  @revision += 1
   if @tick % ticks_between_routes == 0 { @paths.refresh(@snow) }
   if @dice.chance(arrivals.rate(@hour()) * tick_seconds) {
     at = paths.gates[@dice.below(paths.gates.size)] + @dice.offset(2)
@@ -75,7 +82,11 @@ fn World.move_children(edit self) {
   lines = Lines.of(@crowd.children)
   around = Surroundings { paths: @paths, lines, tick: @tick }
   finishes = @crowd.act(around, edit @snow, edit @dice)
-  for finish in finishes { @crowd.witness(finish, edit @dice) }
+  for finish in finishes {
+    @crowd.witness(finish, edit @dice)
+    @history.record(finish.run, finish.rider)
+  }
+
   for run in 0..run_count {
     if lines.first(run) is some(index) { _ = @crowd.push_off(index, run) }
   }

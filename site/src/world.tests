@@ -81,7 +81,7 @@ test "a bump throws sleds into the air, spills some, and makes its runs look sca
   var plain = World.new(4), bumpy = World.new(4), most_fallen = 0, most_flying = 0
   run_for(edit plain, 45)
   for tick in 0..day.ticks(45) {
-    if tick < 60 { bumpy.heap_snow(vec2(199, 72)) }
+    if tick < 60 { bumpy.heap_snow(vec2(199, 72), tick_seconds) }
     bumpy.step()
     most_fallen =
       max(most_fallen, bumpy.crowd.children.count(child => child.activity is :fallen(_)))

@@ -22,7 +22,10 @@ pub fn gather(figures: [Figure], light: Light) -> List<Splash> {
         splashes.push(pool(figure.at, 21, lantern * (light.darkness * 0.8)))
       }
       :stand => {
-        splashes.push(shadow(figure.at, 10, 4.5, 0, light))
+        for x in -1..=1 {
+          splashes.push(shadow(figure.at + vec2(F32(x) * 3, -1.8), 9, 2.4, 0, light))
+        }
+
         splashes.push(pool(figure.at + vec2(0, 3), 28, lantern * (light.darkness * 1.2)))
       }
     }

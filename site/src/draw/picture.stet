@@ -14,8 +14,9 @@ import ./sky
 import ./snow_map { SnowMap }
 import ./tracks { Tracks }
 
-// What the GPU keeps from one frame to the next. `shown_tick` is the tick that the map shows.
-pub type Picture { map: SnowMap, tracks: Tracks, fixtures: List<Figure>, shown_tick: Size? = none }
+// What the GPU keeps from one frame to the next. `revision` is the one of the snow that the map
+// shows.
+pub type Picture { map: SnowMap, tracks: Tracks, fixtures: List<Figure>, revision: Size? = none }
 
 pub fn Picture.new() -> Picture {
   Picture { map: SnowMap(), tracks: Tracks(), fixtures: figures.fixtures() }
@@ -32,7 +33,7 @@ pub fn Picture.draw(
   ahead: F32,
   camera: Camera2d,
 ) {
-  if replace(edit @shown_tick, world.tick) != world.tick { @map.update(world.snow) }
+  if replace(edit @revision, world.revision) != world.revision { @map.update(world.snow) }
   @tracks.update(@map)
 
   var frame = g.Frame.new(canvas)
@@ -97,7 +98,7 @@ fn Layers.landscape(self, pixel: g.Fragment) -> Rgb {
   var color = black
   if coverage < 1 { color += sky.color_at(at, @light, @blur) * (1 - coverage) }
   if coverage > 0 {
-    spot = Spot { at, patch: @map.at(at), marks, lighting: @lighting_at(at) }
+    spot = Spot { at, patch: @map.at(at, @light.shadow), marks, lighting: @lighting_at(at) }
     color += ground.color_of(spot, @light, @blur) * coverage
   }
 

@@ -70,16 +70,20 @@ pub fn uv_of(at: Vec2) -> Vec2 { at / vec2(hill.width, hill.height) }
 // This is 1 where there are cells, and fades to 0 at their edge. Beyond it, the snow is untouched.
 pub fn within(at: Vec2) -> F32 { smoothstep(0, 3, min(at.x, hill.width - at.x)) }
 
-// The snow at one place. `nearby_slickness` is averaged over several cells.
-pub data Patch { slope: Vec2, slickness: F32, roughness: F32, nearby_slickness: F32 }
+// The snow at one place. `nearby_slickness` is averaged over several cells, and `shade` is the
+// shadow of a bump.
+pub data Patch { slope: Vec2, slickness: F32, roughness: F32, nearby_slickness: F32, shade: F32 }
 
-pub fn SnowMap.at(self, at: Vec2) -> Patch {
+// `shadow` is where the top of something one unit tall casts its shadow.
+pub fn SnowMap.at(self, at: Vec2, shadow: Vec2) -> Patch {
+  looming = @cells.sample(uv_of(at - shadow * 3.5)).r - @cells.sample(uv_of(at)).r
   here = @smoothed.sample(uv_of(at)) * within(at)
   Patch {
     slope: here.rg(),
     slickness: here.b,
     roughness: here.a,
     nearby_slickness: @smoothed.sample(uv_of(at), mip_level: 2.4).b * within(at),
+    shade: smoothstep(0.7, 1.7, looming) * within(at),
   }
 }
 

@@ -1,0 +1,89 @@
+// What the viewer has asked for. The handlers here only take note, and the next frame acts on it.
+import shading { Vec2 }
+import extra/gestures { Motion }
+import ./camera { Camera }
+
+pub table Tool | label: Str | hint: Str {
+  look         | "Look"     | "Drag to look around, and scroll or pinch to zoom."
+  bump         | "Bump"     | "Press and hold on a run to heap up a bump."
+  flurry       | "Flurry"   | "Press anywhere to bury the tracks in fresh snow."
+  cocoa        | "Cocoa"    | "Press where the cocoa stand should go."
+}
+
+pub table Pace | label: Str | speed: F32 {
+  paused       | "Pause"    | 0
+  normal       | "Play"     | 1
+  fast         | "Hurry"    | 5
+}
+
+pub var tool = Tool.bump
+pub var pace = Pace.normal
+pub var camera = Camera {}
+
+// The pointer's position in the window, while it's over the picture.
+var pointer: (F64, F64)? = none
+var pointers = gestures.Pointers.new()
+var is_working = false
+var fresh_press: Vec2? = none
+
+pub fn choose_tool(chosen: Tool) { @tool = chosen }
+
+pub fn choose_pace(chosen: Pace) { @pace = chosen }
+
+pub fn resize(width: F64, height: F64) {
+  if (width, height) != (@camera.width, @camera.height) { @camera.resize(width, height) }
+}
+
+// A second finger turns the touch into a pinch, whatever the tool.
+pub fn press(event: PointerEvent) {
+  @pointers.press(event)
+  @pointer = (event.x, event.y)
+  @is_working = @tool != :look and event.button == 0 and @pointers.count() == 1
+  @fresh_press = if @is_working { hovered() } else { none }
+}
+
+pub fn move(event: PointerEvent) {
+  @pointer = (event.x, event.y)
+  if @pointers.move(event) is some(motion) and not @is_working { @camera.follow(motion) }
+}
+
+pub fn lift(event: PointerEvent) {
+  @pointers.lift(event)
+  @is_working = false
+}
+
+pub fn cancel(event: PointerEvent) {
+  @pointers.cancel(event)
+  @is_working = false
+}
+
+pub fn leave() { @pointer = none }
+
+pub fn scroll(event: PointerEvent) { @camera.follow(gestures.wheel(event, always_zooms: true)) }
+
+pub fn zoom_by(scale: F64) {
+  @camera.follow(Motion { x: @camera.width / 2.0, y: @camera.height / 2.0, scale })
+}
+
+// The arrows, + and - move the view, and Enter uses the tool in the middle of it.
+pub fn press_key(event: KeyEvent) {
+  if gestures.key(event, @camera.width, @camera.height) is some(motion) {
+    event.prevent_default()
+    @camera.follow(motion)
+  } else if event.key == "Enter" {
+    @fresh_press = @camera.place_under(@camera.width / 2.0, @camera.height / 2.0)
+  }
+}
+
+// The place on the hill that's under the pointer.
+pub fn hovered() -> Vec2? { @pointer.map(((x, y)) => @camera.place_under(x, y)) }
+
+// The place where the tool is being held down.
+pub fn held() -> Vec2? {
+  if @is_working { hovered() } else { none }
+}
+
+// The place of a press since the last call, which may have been let go already.
+pub fn take_press() -> Vec2? {
+  if @fresh_press is none { none } else { @fresh_press.take() }
+}

@@ -1,0 +1,26 @@
+// Who first rode each run, and how often it has been ridden.
+import ./mind { RunId, run_count }
+
+// `pioneer` is the number of the child who made the first ride.
+pub data Story { pioneer: Size, rides: Size }
+
+pub type History { stories: List<Story?> } where stories.size == run_count
+
+pub fn History.new() -> History { History { stories: List.filled(run_count, none) } }
+
+pub fn History.record(edit self, run: RunId, rider: Size) {
+  so_far = @stories[run] else Story { pioneer: rider, rides: 0 }
+  @stories[run] = Story { ..so_far, rides: so_far.rides + 1 }
+}
+
+pub fn History.of(self, run: RunId) -> Story? { @stories[run] }
+
+pub fn History.rides(self) -> Int { @stories.sum(story => story?.rides else 0) }
+
+test "a run remembers its first rider, and counts them all" {
+  var history = History()
+  for (run, rider) in [(3, 40), (5, 41), (3, 7)] { history.record(run, rider) }
+
+  expect history.of(3) == Story { pioneer: 40, rides: 2 }
+  expect history.of(4) is none and history.rides() == 3
+}
