@@ -41,6 +41,23 @@ footer {
 
 .zoom button { background: var(--veil); color: white; }
 
+aside {
+  position: fixed; left: 0.75rem; bottom: 0.75rem; box-sizing: border-box; width: 22rem;
+  padding: 0.6rem 0.9rem; border-radius: var(--radius); background: rgb(18 28 66 / 0.88); color: white;
+}
+aside h2, aside p { margin: 0; }
+aside small, .inheritance { color: #c9d6f7; font-size: 0.8rem; }
+aside .inheritance { min-height: 2.4rem; line-height: 1.2rem; }
+.opinions { position: relative; display: flex; align-items: end; gap: 2px; height: 4rem; margin: 0.5rem 3.9rem 0.25rem 0; }
+.opinions span { flex: 1; border-radius: 2px 2px 0 0; transition: height 0.3s; }
+.run-dared { background: #7fd0ff; }
+.run-feared { background: #5d6790; }
+.run-chosen { background: #ffc94d; }
+.nerve { position: absolute; left: 0; right: 0; border-top: 1px dashed white; transition: bottom 0.3s; }
+.nerve b { position: absolute; left: calc(100% + 0.4rem); top: -0.7em; font-size: 0.75rem; white-space: nowrap; }
+
 @media (max-width: 860px) {
   footer { inset: auto 0.5rem 0.75rem; flex-direction: column; align-items: center; }
+  aside { top: 0.75rem; bottom: auto; width: min(23rem, 100% - 1.5rem); }
+  main:has(aside) header { display: none; }
 }

@@ -2,11 +2,15 @@
 import browser
 import gpu
 import graphics
+import shading { vec2 }
 import widgets/shortcuts
 import widgets/tooltips
+import ./card { Card }
 import ./controls
 import ./draw/picture { Picture }
+import ./draw/rings { Ring }
 import ./panels
+import ./portrait { Portrait }
 import ./report { Tally }
 import ./session { Session }
 
@@ -17,6 +21,7 @@ var screen: HTMLCanvasElement? = none
 var has_gpu: Bool? = none
 var gpus_found = 0
 var tally: Tally? = none
+var portrait: Portrait? = none
 
 // A browser may take its GPU away, as after a long sleep, and then have none for a while.
 task find_gpu {
@@ -46,13 +51,39 @@ task play {
 
     graphics.resize_to_display(canvas)
     controls.resize(F64(canvas.client_width), F64(canvas.client_height))
-    if controls.take_press() is some(at) { session.press(controls.tool, at) }
-    if controls.held() is some(at) { session.hold(controls.tool, at, seconds) }
+    use_tool(edit session, seconds)
     session.pass(seconds * controls.pace.speed, world => picture.record(world))
-
-    picture.draw(canvas, session.world, session.unspent, controls.camera.view())
-    @tally = report.tally(session.world)
+    keep_up_with(session, seconds)
+    picture.draw(canvas, session.world, session.unspent, controls.camera.view(), rings(session))
   }
+}
+
+fn use_tool(edit session: Session, seconds: F32) {
+  if controls.held() is some(at) { session.hold(controls.tool, at, seconds) }
+  at = controls.take_press() else return
+  if controls.tool != :look { return session.press(controls.tool, at) }
+  if session.child_near(at) is some(number) { controls.follow(number) } else { controls.let_go() }
+}
+
+// Brings the camera and the words on the page up to date.
+fn keep_up_with(session: Session, seconds: F32) {
+  @tally = report.tally(session.world)
+  followed = session.child(controls.followed)
+  @portrait = followed.map(child => Portrait.of(child, session.world))
+  if followed is some(child) { controls.track(session.place_of(child), seconds) }
+}
+
+fn rings(session: Session) -> List<Ring> {
+  var found = List<Ring>()
+  if controls.hovered() is some(at) and controls.tool != :look {
+    found.push(Ring { at, radius: controls.tool.reach() })
+  }
+
+  if session.child(controls.followed) is some(child) {
+    found.push(Ring { at: session.place_of(child) - vec2(0, 1.2), radius: 3 })
+  }
+
+  found
 }
 
 view Page() {
@@ -81,6 +112,7 @@ view Page() {
     } else if @tally is some(tally) {
       <panels.Heading tally={tally}/>
       <panels.Toolbar/>
+      if @portrait is some(child) { <Card child={child}/> }
     }
 
     <tooltips.Tooltips/>

@@ -1,8 +1,9 @@
-import shading { Vec2, vec2 }
+import shading { Vec2, direction, vec2 }
 import test_tabs { css, open_tab, wait }
 import ./day
 import ./hill
 import ./mind
+import ./portrait
 import ./runs
 import ./scenery
 import ./snow { Cell }
@@ -128,6 +129,25 @@ test "a bump and the cocoa stand appear where they're put" {
   expect view.color_at(mug).r > view.color_at(mug).g + 100
 }
 
+test "a flurry has a cloud, falling flakes and a shadow, and the pointer has a ring" {
+  set_time_limit(4m)
+  var view = Viewing.open()
+  view.play(1)
+  center = vec2(146, 112)
+  cloud = center + vec2(1.6, -26)
+  before = view.color_at(cloud)
+  view.use(:flurry, center)
+  view.play(10)
+
+  // Along a line under the cloud, the flakes are bright against the shaded snow.
+  line = List.filled_by(40, k => brightness(view.color_at(center + vec2(F32(k) * 0.5 - 10, -3))))
+  expect line.count(level => level > 235) >= 2 and line.count(level => level < 205) >= 15
+  expect brightness(view.color_at(cloud)) + 25 < brightness(before)
+
+  ring = List.filled_by(12, k => view.color_at(center + direction(1 + F32(k) * 0.09) * 20))
+  expect ring.count(color => brightness(color) < 150) >= 4
+}
+
 test "zooming in enlarges the picture about its middle" {
   set_time_limit(4m)
   var view = Viewing.open()
@@ -138,6 +158,36 @@ test "zooming in enlarges the picture about its middle" {
   view.play(1, pace: :paused)
   expect view.color_at(enlarged).g > view.color_at(enlarged).r + 20
   expect brightness(view.color_at(enlarged)) < 120
+}
+
+test "picking a child shows their card, and the camera closes in on them" {
+  set_time_limit(4m)
+  var view = Viewing.open()
+  view.play(20, pace: :fast)
+  children = view.world().crowd.children
+  picked = copy children.first_where(child => {
+    child.is_riding()
+      and child.mind.nerve > 75
+      and 60 < child.body.at.y < 140
+      and 80 < child.body.at.x < 240
+      and children.count(other => (other.body.at - child.body.at).length() < 4) == 1
+  }) else panic("no bold child is riding alone")
+
+  view.tab.click("Pause")
+  view.use(:look, picked.body.at - vec2(0, 1))
+  view.play(25, pace: :paused)
+  expect view.tab.texts(css("aside h2")) == [portrait.name_of(picked.number)]
+  expect view.tab.texts(css(".doing")) == ["Riding {runs.name(picked.mind.choice else 0)}!"]
+  expect view.tab.texts(css(".nerve")) == ["nerve {picked.mind.nerve}"]
+  expect view.tab.count(css(".run-feared"))
+    == picked.mind.beliefs.count(belief => belief.fright > picked.mind.nerve)
+
+  coat = view.color_at(vec2(160, 98.5))
+  expect coat.r > coat.b + 80
+
+  view.tab.click("Stop following")
+  wait(100ms)
+  expect view.tab.count(css("aside")) == 0
 }
 
 test "the day carries on, and is drawn again, after the GPU is lost" {

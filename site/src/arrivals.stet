@@ -11,9 +11,10 @@ import ./runs
 // Nobody sets out for another ride after this hour.
 const last_call: F32 = 18
 
-// How many children arrive in a second.
+// How many children arrive in a second. There's a rush at opening time.
 pub fn rate(hour: F32) -> F32 {
-  8.2 * smoothstep(day.opening_hour, day.opening_hour + 0.4, hour) * smoothstep(17.6, 16.9, hour)
+  rush = smoothstep(day.opening_hour + 0.9, day.opening_hour + 0.2, hour)
+  (8.2 + rush * 16) * smoothstep(17.6, 16.9, hour)
 }
 
 pub fn welcome(edit crowd: Crowd, at: Vec2, tick: Size, edit dice: Dice) {

@@ -6,6 +6,9 @@ import ./hill
 
 pub const most_zoom = 6.0
 
+// One unit of the hill takes this many pixels when the camera closes in on a child.
+const close_up_pixels = 11.0
+
 pub data Camera { zoom: Zoom = Zoom.new(), width: F64 = 960.0, height: F64 = 600.0 }
 
 // How many pixels one unit of the hill takes when all of it is shown.
@@ -18,7 +21,7 @@ pub fn Camera.resize(edit self, width: F64, height: F64) {
   }
 
   (@width, @height) = (max(width, 1.0), max(height, 1.0))
-  @follow(Motion { x: 0.0, y: 0.0 })
+  @stay_on_hill()
 }
 
 // Pans and zooms with a gesture.
@@ -27,6 +30,21 @@ pub fn Camera.follow(edit self, motion: Motion) {
   down = Extent.new(@height, F64(hill.height) * @fit())
   @zoom.follow(motion, across, down, most_zoom)
 }
+
+// Eases toward a view that has this place in its middle.
+pub fn Camera.drift_toward(edit self, at: Vec2, seconds: F32, is_closing_in: Bool) {
+  least_zoom = if is_closing_in { min(close_up_pixels / @fit(), most_zoom) } else { 1.0 }
+  share = 1.0 - (F64(seconds) * -4.0).exp()
+  @zoom = Zoom.new(
+    scale: @zoom.scale + max(least_zoom - @zoom.scale, 0.0) * share,
+    x: @zoom.x + (F64(at.x / hill.width) - @zoom.x) * share,
+    y: @zoom.y + (F64(at.y / hill.height) - @zoom.y) * share,
+  )
+  @stay_on_hill()
+}
+
+// A gesture that goes nowhere still brings the view back within the hill's edges.
+fn Camera.stay_on_hill(edit self) { @follow(Motion { x: 0.0, y: 0.0 }) }
 
 pub fn Camera.view(self) -> Camera2d {
   size = vec2(F32(@width), F32(@height)) / F32(@fit() * @zoom.scale)

@@ -2,12 +2,24 @@
 import shading { Vec2 }
 import extra/gestures { Motion }
 import ./camera { Camera }
+import ./shovel
+import ./weather
 
 pub table Tool | label: Str | hint: Str {
-  look         | "Look"     | "Drag to look around, and scroll or pinch to zoom."
+  look         | "Look"     | "Pick a child to follow. Drag to look around."
   bump         | "Bump"     | "Press and hold on a run to heap up a bump."
   flurry       | "Flurry"   | "Press anywhere to bury the tracks in fresh snow."
   cocoa        | "Cocoa"    | "Press where the cocoa stand should go."
+}
+
+// How far from the pointer a tool's work goes.
+pub fn Tool.reach(self) -> F32 {
+  match self {
+    :look => 0
+    :bump => shovel.bump_radius + 1
+    :flurry => weather.flurry_radius
+    :cocoa => 7
+  }
 }
 
 pub table Pace | label: Str | speed: F32 {
@@ -20,11 +32,17 @@ pub var tool = Tool.bump
 pub var pace = Pace.normal
 pub var camera = Camera {}
 
+// The number of the child that the camera is following.
+pub var followed: Size? = none
+
 // The pointer's position in the window, while it's over the picture.
 var pointer: (F64, F64)? = none
 var pointers = gestures.Pointers.new()
 var is_working = false
 var fresh_press: Vec2? = none
+
+// The seconds for which the camera will go on zooming in on the followed child.
+var closing_in: F32 = 0
 
 pub fn choose_tool(chosen: Tool) { @tool = chosen }
 
@@ -32,6 +50,17 @@ pub fn choose_pace(chosen: Pace) { @pace = chosen }
 
 pub fn resize(width: F64, height: F64) {
   if (width, height) != (@camera.width, @camera.height) { @camera.resize(width, height) }
+}
+
+pub fn follow(number: Size) { (@followed, @closing_in) = (number, 1) }
+
+pub fn let_go() { @followed = none }
+
+// Keeps the followed child in view. The camera zooms in at first, and then leaves that to the
+// viewer.
+pub fn track(at: Vec2, seconds: F32) {
+  @closing_in = max(@closing_in - seconds, 0)
+  @camera.drift_toward(at, seconds, is_closing_in: @closing_in > 0)
 }
 
 // A second finger turns the touch into a pinch, whatever the tool.
@@ -44,11 +73,14 @@ pub fn press(event: PointerEvent) {
 
 pub fn move(event: PointerEvent) {
   @pointer = (event.x, event.y)
-  if @pointers.move(event) is some(motion) and not @is_working { @camera.follow(motion) }
+  if @pointers.move(event) is some(motion) and not @is_working {
+    @camera.follow(motion)
+    if motion.pointer_count == 1 { let_go() }
+  }
 }
 
 pub fn lift(event: PointerEvent) {
-  @pointers.lift(event)
+  if @pointers.lift(event) and @tool == :look { @fresh_press = hovered() }
   @is_working = false
 }
 

@@ -1,5 +1,6 @@
 // A world with someone watching it. This turns their time and their touches into the world's ticks.
-import shading { Vec2 }
+import shading { Vec2, vec2 }
+import ./child { Child }
 import ./controls { Tool }
 import ./day { tick_seconds }
 import ./world { World }
@@ -22,6 +23,23 @@ pub fn Session.pass(edit self, seconds: F32, after_tick: fn(World)) {
     after_tick(@world)
     @unspent -= tick_seconds
   }
+}
+
+// The number of the child who is nearest to a place, unless they're all far from it.
+pub fn Session.child_near(self, at: Vec2) -> Size? {
+  feet = at + vec2(0, 1.3)
+  nearest = try @world.crowd.children.min_by(child => (child.body.at - feet).length_squared())
+  if (nearest.body.at - feet).length() < 12 { nearest.number } else { none }
+}
+
+// The child who has this number, if they're still on the hill.
+pub fn Session.child(self, number: Size?) -> read Child? {
+  @world.crowd.children[try @world.crowd.find(try number)]
+}
+
+// Where a child is at this moment, which is between ticks.
+pub fn Session.place_of(self, child: Child) -> Vec2 {
+  child.body.at + child.body.velocity * @unspent
 }
 
 // Even the quickest tap does something that can be seen.

@@ -26,7 +26,8 @@ pub fn Viewing.world(self) -> read World { @twin.world }
 
 // Lets some tenths of a second pass, and draws only the last of them.
 pub fn Viewing.play(edit self, tenths: Int, pace: Pace = :normal) {
-  @tab.click(pace.label)
+  // A key, unlike a click, leaves the pointer where it is.
+  @tab.press("{5 + Int(pace)}")
   wait(100ms * (tenths - 1))
   @tab.set_gpu_drawing(true)
   wait(100ms)

@@ -9,6 +9,7 @@ import ./snow { CellId, Snow, cell_count, columns }
 pub const flurry_radius: F32 = 20
 const flurry_seconds: F32 = 7
 pub const most_flurries = 12
+const night_flakes: F32 = 640
 const wind: Vec2 = vec2(1.6, 0.2)
 
 // A flurry drifts with the wind, and snows on a circle around `at`.
@@ -46,8 +47,8 @@ pub fn Weather.step(edit self, tick: Size, edit ground: Snow, edit dice: Dice) {
   @flurries.retain(flurry => flurry.age < flurry_seconds)
 
   // Stepping by a large prime visits every cell in turn, so the night's snow lies evenly.
-  for flake in 0..(snowfall(day.hour(tick)) * 900).to_int_clamped() {
-    land((tick * 900 + flake) % cell_count * 7919 % cell_count, edit ground)
+  for _ in 0..(snowfall(day.hour(tick)) * night_flakes).to_int_clamped() {
+    land(ground.fallen.floor_mod(cell_count) * 7919 % cell_count, edit ground)
   }
 
   for column in 0..columns { age(tick % snow.rows * columns + column, edit ground) }

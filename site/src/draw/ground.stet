@@ -14,8 +14,9 @@ pub data Spot { at: Vec2, patch: Patch, marks: Vec2, lighting: Rgba }
 pub fn color_of(spot: Spot, light: Light, blur: F32) -> Rgb {
   Spot { at, patch, marks, lighting } = spot
   shade = min(lighting.a + patch.shade, 1)
-  exposure = exposure_of(slope_at(at) + patch.slope * 1.3, light) * (1 - shade * 0.85)
-  lamplight = lighting.rgb() / (lighting.r * 0.8 + 1)
+  exposure =
+    (exposure_of(slope_at(at) + patch.slope * 1.3, light) + patch.crown * 0.4) * (1 - shade * 0.85)
+  lamplight = lighting.rgb() / (lighting.r * 0.5 + 1)
   dents = rgb(0.4, 0.29, 0.15) * max(marks.x * 0.9, marks.y)
   fresh = (light.on(exposure) + lamplight) * (shading.white - dents)
     + light.palette.direct * (glitter(at, light, blur) * exposure)

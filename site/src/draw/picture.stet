@@ -7,12 +7,17 @@ import ../day
 import ../hill
 import ../world { World }
 import ./figures { Figure }
+import ./flakes { Flake }
 import ./ground { Spot }
 import ./light { Light, develop }
 import ./lighting { Splash }
+import ./rings { Ring }
 import ./sky
 import ./snow_map { SnowMap }
 import ./tracks { Tracks }
+
+// Animations start over after this long, before their seconds become too coarse for an F32.
+const ticks_in_animation = day.ticks_per_day * 50
 
 // What the GPU keeps from one frame to the next. `revision` is the one of the snow that the map
 // shows.
@@ -32,17 +37,22 @@ pub fn Picture.draw(
   world: World,
   ahead: F32,
   camera: Camera2d,
+  rings: List<Ring>,
 ) {
   if replace(edit @revision, world.revision) != world.revision { @map.update(world.snow) }
   @tracks.update(@map)
 
   var frame = g.Frame.new(canvas)
-  light = Light.new(world.hour(), F32(world.tick % day.ticks_per_day) * day.tick_seconds + ahead)
+  light = Light.new(world.hour(), F32(world.tick % ticks_in_animation) * day.tick_seconds + ahead)
   standing = figures.gather(world, @fixtures, ahead, camera)
   layers = Layers {
     map: @map,
     marks: @tracks.texture,
-    lighting: draw_lighting(edit frame, camera, lighting.gather(standing, light)),
+    lighting: draw_lighting(
+      edit frame,
+      camera,
+      lighting.gather(standing, world.weather.flurries, light),
+    ),
     light,
     camera,
     blur: camera.size.y / F32(frame.height),
@@ -51,12 +61,9 @@ pub fn Picture.draw(
   frame.render_to_screen(black, (edit pass) => {
     pass.camera = camera
     pass.fill(pixel => develop(layers.landscape(pixel)))
-    pass.draw_quads(
-      gpu.Buffer.of(standing),
-      :premultiplied,
-      figure => figure.quad(),
-      (pixel, figure) => layers.figure(pixel, figure),
-    )
+    layers.draw_figures(edit pass, standing)
+    layers.draw_flakes(edit pass, flakes.gather(world, ahead, light, camera))
+    layers.draw_rings(edit pass, rings)
   })
 }
 
@@ -105,7 +112,32 @@ fn Layers.landscape(self, pixel: g.Fragment) -> Rgb {
   color
 }
 
-fn Layers.figure(self, pixel: g.Fragment, figure: Figure) -> Rgba? {
-  at = pixel.position_2d()
-  figure.color_at(at, @light, @lighting_at(at).rgb().min(white), @blur)
+fn Layers.draw_figures(self, edit pass: g.RenderPass, standing: List<Figure>) {
+  pass.draw_quads(
+    gpu.Buffer.of(standing),
+    :premultiplied,
+    figure => figure.quad(),
+    (pixel, figure) => {
+      at = pixel.position_2d()
+      figure.color_at(at, @light, @lighting_at(at).rgb().min(white), @blur)
+    },
+  )
+}
+
+fn Layers.draw_flakes(self, edit pass: g.RenderPass, falling: List<Flake>) {
+  pass.draw_quads(
+    gpu.Buffer.of(falling),
+    :alpha,
+    flake => flake.quad(),
+    (pixel, flake) => flake.color_at(pixel.uv, @light),
+  )
+}
+
+fn Layers.draw_rings(self, edit pass: g.RenderPass, rings: List<Ring>) {
+  pass.draw_quads(
+    gpu.Buffer.of(rings),
+    :alpha,
+    ring => ring.quad(@blur),
+    (pixel, ring) => ring.color_at(pixel.position_2d(), @light.seconds, @blur),
+  )
 }
