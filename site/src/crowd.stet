@@ -27,6 +27,7 @@ pub fn Crowd.new() -> Crowd { Crowd {} }
 pub fn Crowd.admit(edit self, take mind: Mind, kind: SledKind, at: Vec2, home_time: Size) {
   claim @arrived == old @arrived + 1 and @gone_home == old @gone_home
   claim identical(@children[..old @children.size], (old @children)[..])
+  claim not @children[old @children.size].is_riding()
 
   @children.push(Child {
     number: @arrived,
@@ -39,6 +40,15 @@ pub fn Crowd.admit(edit self, take mind: Mind, kind: SledKind, at: Vec2, home_ti
   @arrived += 1
 }
 
+// The same children are there with the same sleds, and none of them has begun a ride.
+spec fn carries_on(before: [Child], after: [Child]) -> Bool {
+  before.size == after.size and every index in 0..before.size {
+    after[index].number == before[index].number
+      and after[index].sled == before[index].sled
+      and (before[index].is_riding() or not after[index].is_riding())
+  }
+}
+
 // Moves every child on by one tick, and returns the rides that have ended.
 pub fn Crowd.act(
   edit self,
@@ -46,6 +56,9 @@ pub fn Crowd.act(
   edit ground: Snow,
   edit dice: Dice,
 ) -> List<Finish> {
+  claim carries_on(old @children, @children)
+  claim ground.fallen == old ground.fallen
+
   var finishes = List<Finish>()
   for edit child in @children {
     if habits.act(edit child, around, edit ground, edit dice) is some(finish) {
@@ -58,6 +71,8 @@ pub fn Crowd.act(
 
 // Lets those who were watching a ride learn from it.
 pub fn Crowd.witness(edit self, finish: Finish, edit dice: Dice) {
+  claim carries_on(old @children, @children)
+
   for edit child in @children {
     if habits.notices(child, finish, edit dice) { child.mind.watch(finish.run, finish.impression) }
   }
@@ -91,12 +106,14 @@ pub fn Crowd.push_off(edit self, index: Size, run: RunId) -> Bool {
 
   claim result == (rider.is_ready_for(run) and is_clear)
   claim if result {
-    @children[index].is_riding() and rider.mind.beliefs[run].fright <= rider.mind.nerve
+    @children[index].activity is :riding(ride)
+      and ride.run == run
+      and rider.mind.beliefs[run].fright <= rider.mind.nerve
   } else {
     identical(self, old self)
   }
 
-  claim @children.size == old @children.size
+  claim @children.size == old @children.size and @children[index].sled == rider.sled
   claim every other in 0..@children.size {
     other == index or identical(@children[other], (old @children)[other])
   }

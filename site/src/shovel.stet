@@ -15,6 +15,8 @@ const shovelfuls_per_second: F32 = 9000
 
 // Works on the bump at a place for some time.
 pub fn heap(center: Vec2, seconds: F32, edit ground: Snow, edit dice: Dice) {
+  claim ground.fallen == old ground.fallen
+
   for _ in 0..(seconds * shovelfuls_per_second).to_int_clamped() {
     from = center + direction(dice.roll() * F32(tau)) * dice.between(bump_radius + 1.5, reach)
     spread = dice.roll().sqrt()

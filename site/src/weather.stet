@@ -35,6 +35,8 @@ pub fn Weather.send_flurry(edit self, at: Vec2) {
 }
 
 pub fn Weather.step(edit self, tick: Size, edit ground: Snow, edit dice: Dice) {
+  claim ground.fallen >= old ground.fallen
+
   for edit flurry in @flurries {
     flurry.at += wind * tick_seconds
     flurry.age += tick_seconds

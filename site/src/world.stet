@@ -65,6 +65,10 @@ pub fn World.stand(self) -> Vec2 { @paths.stand }
 pub fn World.move_stand(edit self, to: Vec2) { @paths.move_stand(to, @snow) }
 
 pub fn World.step(edit self) {
+  // The hill never loses any snow.
+  claim @snow.cells.sum(cell => cell.loose + cell.packed)
+    >= old @snow.cells.sum(cell => cell.loose + cell.packed)
+
   @tick += 1
   @revision += 1
   if @tick % ticks_between_routes == 0 { @paths.refresh(@snow) }

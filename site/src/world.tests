@@ -45,7 +45,7 @@ fn mean_nerve(world: World, bowl: hill.BowlId) -> Int {
   there.sum(child => child.mind.nerve) / there.size
 }
 
-test "children who wait leave in the order that they joined the line" {
+test "children leave in the order that they joined the line, and never into someone's back" {
   set_time_limit(2m)
   var world = World.new(2), departures = 0
   for _ in 0..day.ticks(12) {
@@ -56,6 +56,14 @@ test "children who wait leave in the order that they joined the line" {
       if ride.seconds > 0 { continue }
       line = before.filter(other => other.mind.choice == ride.run)
       expect line.min_by(other => waiting_since(other))?.number == child.number
+      expect child.mind.beliefs[ride.run].fright <= child.mind.nerve
+
+      // This patch is measured from the rider, and not by the rule that the start goes by.
+      for other in world.crowd.children {
+        gap = other.body.at - child.body.at
+        expect other.number == child.number or not (gap.x.abs() < 2.5 and 0 <= gap.y < 5)
+      }
+
       departures += 1
     }
   }
@@ -135,4 +143,29 @@ test "the stand stays on the snow, wherever it's dropped" (x: i16, y: i16) {
   moved.move_stand(vec2(F32(x), F32(y)), Snow.new(0, 0))
   counter = paths.counter_of(moved.stand)
   expect hill.confine(moved.stand) == moved.stand and hill.confine(counter) == counter
+}
+
+test "a meddling viewer can't strand a child or lose any snow, and the next day begins" {
+  set_time_limit(10m)
+  var world = World.new(6), dice = Dice.new(7)
+  for _ in 0..300 {
+    at = vec2(dice.between(-20, 340), dice.between(-20, 220))
+    match dice.below(8) {
+      0 => world.move_stand(at)
+      1 | 2 => world.send_flurry(at)
+      3 => world.heap_snow(runs.start(dice.below(run_count)), 2)
+      else => world.heap_snow(at, 2)
+    }
+
+    run_for(edit world, 1)
+    expect world.crowd.children.all(child => hill.confine(child.body.at) == child.body.at)
+  }
+
+  run_for(edit world, 49)
+  expect world.crowd.children.is_empty()
+  expect world.snow.cells.sum(cell => cell.units()) == world.snow.fallen > 72 * snow.cell_count
+
+  rides = world.history.rides()
+  run_for(edit world, 70)
+  expect day.number(world.tick) == 2 and world.history.rides() > rides + 100
 }
