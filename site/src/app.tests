@@ -1,14 +1,16 @@
-import shading { Vec2, direction, vec2 }
+import shading { Vec2, direction, fract, vec2 }
 import test_tabs { css, open_tab, wait }
+import ./child { Body }
 import ./day
 import ./hill
 import ./mind
 import ./portrait
 import ./runs
 import ./scenery
+import ./session { Session }
 import ./snow { Cell }
 import ./surface
-import ./viewing { Viewing, brightness }
+import ./viewing { Viewing, brightness, is_unhidden, spread }
 import ./world { World }
 
 with test_tabs
@@ -22,8 +24,7 @@ fn places_where(world: World, is_wanted: fn(Cell) -> Bool) -> List<Vec2> {
     if world.crowd.children.all(child => (child.body.at - at).length() > 3.5) { found.push(at) }
   }
 
-  expect found.size >= 10
-  List.filled_by(10, k => found[k * found.size / 10])
+  spread(found, 10)
 }
 
 test "a white hill stands under a blue sky, with its pines, their shadows and the cocoa stand" {
@@ -62,6 +63,11 @@ test "grooves are blue and paths are dull by day, and at dusk the grooves shine 
   }
 
   expect brightness(view.color_at(vec2(160, 120))) < 150
+
+  // A lamp is lit, and so is the snow around it.
+  lamp = scenery.lamps()[4]
+  expect brightness(view.color_at(lamp - vec2(0, 6.9))) > 220
+  expect view.color_at(lamp + vec2(-2, 0.5)).r > view.color_at(vec2(160, 120)).r + 40
 }
 
 test "each child is drawn where they are, in a coat that shows their nerve, and so are the flags" {
@@ -94,6 +100,40 @@ test "each child is drawn where they are, in a coat that shows their nerve, and 
     }
 
     expect (view.color_at(cloth).r > view.color_at(cloth).g) == view.world().crowd.is_blocked(run)
+  }
+}
+
+test "runners leave twin lines, boots leave prints, and a walker's sled trails behind them" {
+  set_time_limit(4m)
+  var view = Viewing.open(draws_first_frame: true)
+  view.play(1)
+
+  var replay = Session.new(1), gliding = List<Body>(), prints = List<Vec2>()
+  replay.pass(0, past => {
+    for child in past.crowd.children {
+      (body, pace) = (child.body, child.body.velocity.length() * day.tick_seconds)
+      if not is_unhidden(body.at, view.world()) or body.at.y < hill.brow(body.at.x) + 9 { continue }
+      if child.is_riding() { gliding.push(body) }
+      if child.activity is :climbing and fract(body.paces) < pace { prints.push(body.footprint()) }
+    }
+  })
+
+  (bodies, boots) = (spread(gliding, 15), spread(prints, 15))
+  runners = bodies.map(body => body.at + body.heading.perpendicular() * 0.39)
+  expect view.mean_brightness(runners) + 4 < view.mean_brightness(bodies.map(body => body.at))
+  expect view.mean_brightness(boots) + 8 < view.mean_brightness(boots.map(at => at + vec2(1.5, 0)))
+
+  walkers = view.world().crowd.children.filter(child => {
+    child.sled.kind == :toboggan
+      and child.activity is :climbing
+      and 30 < child.body.at.x < 290
+      and is_unhidden(child.body.at, view.world(), except: child.number)
+      and child.body.heading.y < -0.5
+  })
+
+  for walker in spread(walkers, 5) {
+    wood = view.color_at(walker.body.at + walker.body.heading * vec2(-1.9, -1.4))
+    expect wood.r > wood.g > wood.b and wood.r > wood.b + 60
   }
 }
 

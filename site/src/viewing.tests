@@ -12,13 +12,15 @@ pub data Viewing { tab: BrowserTab, twin: Session }
 // The window has the hill's own shape, with this many pixels to a unit.
 pub const scale = 4.0
 
-pub fn Viewing.open() -> Viewing {
+// The first frame has the tracks from before the page opened, but drawing it is slow.
+pub fn Viewing.open(draws_first_frame: Bool = false) -> Viewing {
   tab = open_blank_tab()
   tab.add_gpu()
   tab.resize(1280, 800)
   tab.set_frame_rate(10)
-  tab.set_gpu_drawing(false)
+  tab.set_gpu_drawing(draws_first_frame)
   tab.visit("/")
+  tab.set_gpu_drawing(false)
   Viewing { tab, twin: Session.new(1) }
 }
 
@@ -48,6 +50,21 @@ pub fn Viewing.use(edit self, tool: Tool, at: Vec2) {
 
 pub fn Viewing.color_at(self, at: Vec2) -> TestColor {
   @tab.color_at(css("canvas"), F64(at.x) * scale, F64(at.y) * scale)
+}
+
+pub fn Viewing.mean_brightness(self, places: [Vec2]) -> Int {
+  places.sum(at => brightness(@color_at(at))) / places.size
+}
+
+// Whether nobody but the child with this number is close enough to be drawn over a place.
+pub fn is_unhidden(at: Vec2, world: World, except: Size? = none) -> Bool {
+  world.crowd.children.all(child => child.number == except or (child.body.at - at).length() > 4.5)
+}
+
+// Some items that are spread evenly through a list, which has to have that many.
+pub fn spread<T: Copy>(items: [T], count: Size) -> List<T> {
+  expect items.size >= count
+  List.filled_by(count, k => items[k * items.size / count])
 }
 
 pub fn brightness(color: TestColor) -> Int { (color.r + color.g + color.b) / 3 }
