@@ -59,7 +59,7 @@ task play {
 }
 
 fn use_tool(edit session: Session, seconds: F32) {
-  if controls.held() is some(at) { session.hold(controls.tool, at, seconds) }
+  if controls.hold(seconds) is some(at) { session.hold(controls.tool, at, seconds) }
   at = controls.take_press() else return
   if controls.tool != :look { return session.press(controls.tool, at) }
   if session.child_near(at) is some(number) { controls.follow(number) } else { controls.let_go() }

@@ -200,6 +200,26 @@ test "zooming in enlarges the picture about its middle" {
   expect brightness(view.color_at(enlarged)) < 120
 }
 
+test "holding a tool down uses it, but the first finger of a pinch doesn't" {
+  set_time_limit(4m)
+  var view = Viewing.open()
+  view.play(1, pace: :paused)
+  view.tab.click("Cocoa")
+  view.tab.finger_down(css("canvas"), 860.0, 448.0)
+  wait(100ms)
+  view.tab.finger_down(css("canvas"), 900.0, 448.0, finger: 2)
+  wait(500ms)
+  for finger in [1, 2] { view.tab.finger_up(finger: finger) }
+
+  view.play(1, pace: :paused)
+  mug = vec2(215, 112 - 10.4)
+  expect view.color_at(mug).g > 150
+
+  view.tab.finger_down(css("canvas"), 860.0, 448.0)
+  view.play(5, pace: :paused)
+  expect view.color_at(mug).r > view.color_at(mug).g + 100
+}
+
 test "picking a child shows their card, and the camera closes in on them" {
   set_time_limit(4m)
   var view = Viewing.open()

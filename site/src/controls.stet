@@ -39,6 +39,7 @@ pub var followed: Size? = none
 var pointer: (F64, F64)? = none
 var pointers = gestures.Pointers.new()
 var is_working = false
+var held_seconds: F32 = 0
 var fresh_press: Vec2? = none
 
 // The seconds for which the camera will go on zooming in on the followed child.
@@ -68,7 +69,7 @@ pub fn press(event: PointerEvent) {
   @pointers.press(event)
   @pointer = (event.x, event.y)
   @is_working = @tool != :look and event.button == 0 and @pointers.count() == 1
-  @fresh_press = if @is_working { hovered() } else { none }
+  @held_seconds = 0
 }
 
 pub fn move(event: PointerEvent) {
@@ -80,7 +81,7 @@ pub fn move(event: PointerEvent) {
 }
 
 pub fn lift(event: PointerEvent) {
-  if @pointers.lift(event) and @tool == :look { @fresh_press = hovered() }
+  if @pointers.lift(event) and (@is_working or @tool == :look) { @fresh_press = hovered() }
   @is_working = false
 }
 
@@ -110,12 +111,15 @@ pub fn press_key(event: KeyEvent) {
 // The place on the hill that's under the pointer.
 pub fn hovered() -> Vec2? { @pointer.map(((x, y)) => @camera.place_under(x, y)) }
 
-// The place where the tool is being held down.
-pub fn held() -> Vec2? {
-  if @is_working { hovered() } else { none }
+// Notes that a frame's time has passed, and returns the place where the tool is being held down. The
+// tool waits a moment before it starts, in case a second finger is on its way.
+pub fn hold(seconds: F32) -> Vec2? {
+  if not @is_working { return none }
+  @held_seconds += seconds
+  if @held_seconds > 0.15 { hovered() } else { none }
 }
 
-// The place of a press since the last call, which may have been let go already.
+// The place of a tap or a click since the last call.
 pub fn take_press() -> Vec2? {
   if @fresh_press is none { none } else { @fresh_press.take() }
 }

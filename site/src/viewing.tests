@@ -16,6 +16,7 @@ pub const scale = 4.0
 pub fn Viewing.open(draws_first_frame: Bool = false) -> Viewing {
   tab = open_blank_tab()
   tab.add_gpu()
+  tab.add_touch_screen()
   tab.resize(1280, 800)
   tab.set_frame_rate(10)
   tab.set_gpu_drawing(draws_first_frame)
