@@ -37,7 +37,7 @@ fn stairs(at: Vec2, print: F32, exposure: F32, light: Light) -> Rgb {
   steepness = smoothstep(0, 3, at.y - hill.brow(at.x)) * smoothstep(hill.foot, hill.foot - 12, at.y)
   across_step = fract(at.y / 1.9 + noise(at * 0.3) * 0.6)
   riser = smoothstep(0.5, 0.62, across_step) * smoothstep(1, 0.9, across_step) * steepness
-  rgb(0.87, 0.79, 0.74) * light.on(exposure * (1 - riser * 0.7)) * (1 - print * 0.2 - riser * 0.12)
+  rgb(0.82, 0.75, 0.71) * light.on(exposure * (1 - riser * 0.7)) * (1 - print * 0.2 - riser * 0.12)
 }
 
 // Polished snow mirrors the sky, and bands of brighter light slide slowly along it.
