@@ -111,8 +111,8 @@ pub fn press_key(event: KeyEvent) {
 // The place on the hill that's under the pointer.
 pub fn hovered() -> Vec2? { @pointer.map(((x, y)) => @camera.place_under(x, y)) }
 
-// Notes that a frame's time has passed, and returns the place where the tool is being held down. The
-// tool waits a moment before it starts, in case a second finger is on its way.
+// Notes that a frame's time has passed, and returns the place where the tool is being held down.
+// The tool waits a moment before it starts, in case a second finger is on its way.
 pub fn hold(seconds: F32) -> Vec2? {
   if not @is_working { return none }
   @held_seconds += seconds

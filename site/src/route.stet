@@ -34,18 +34,28 @@ pub fn survey_terrain() -> List<F32> {
 
 // The effort of crossing each square, as the snow is now and with the cocoa stand where it is.
 pub fn survey(ground: Snow, terrain: [F32], stand: Vec2) -> List<F32> {
-  ice = List.filled_by(
-    square_count,
-    square => surface.sample(ground, center_of(square), cell => surface.slickness(cell)),
-  )
-
+  cells = List.filled_by(square_count, square => mean_cell(ground, square))
+  ice = cells.map(cell => surface.slickness(cell))
   List.filled_by(square_count, square => {
     // Sleds come flying down the ice, so walkers keep some way from it too.
     danger = ice[square] * 10 + ice[max(square - 2, 0)..min(square + 3, square_count)].sum() * 2.5
-    wading = surface.sample(ground, center_of(square), cell => effort(cell))
-    is_in_stand = ((center_of(square) - stand + vec2(0, 2.5)) / vec2(7, 3.5)).length_squared() < 1
-    (if is_in_stand { 30 } else { wading + danger }) * terrain[square] * F32(square_size)
+    from_stand = (center_of(square) - stand + vec2(0, 2.5)) / vec2(7, 3.5)
+    crossing = if from_stand.length_squared() < 1 { 30 } else { effort(cells[square]) + danger }
+    crossing * terrain[square] * F32(square_size)
   })
+}
+
+// The average of a square's four cells.
+fn mean_cell(ground: Snow, square: Size) -> Cell {
+  first = (square / columns * snow.columns + square % columns) * square_size
+  (a, b) = (ground.cells[first], ground.cells[first + 1])
+  (c, d) = (ground.cells[first + snow.columns], ground.cells[first + snow.columns + 1])
+  Cell {
+    loose: (a.loose + b.loose + c.loose + d.loose) / 4,
+    packed: (a.packed + b.packed + c.packed + d.packed) / 4,
+    polish: (a.polish + b.polish + c.polish + d.polish) / 4,
+    tread: (a.tread + b.tread + c.tread + d.tread) / 4,
+  }
 }
 
 fn center_of(square: Size) -> Vec2 {
