@@ -1,0 +1,74 @@
+import ./child { Activity, Body, Sled }
+import ./mind { Belief, Level, Mind }
+import ./ride { Ride }
+
+const stand: Vec2 = vec2(91, 172)
+
+// This child thinks that every run is just as scary, and just as much fun.
+fn child_at(at: Vec2, activity: Activity, nerve: Level = 50, number: Size = 0) -> Child {
+  Child {
+    number,
+    sled: Sled { owner: number, kind: :toboggan },
+    mind: Mind.new(nerve, _ => Belief { fright: 10, fun: 50 }),
+    body: Body { at },
+    home_time: 9999,
+    activity,
+  }
+}
+
+// Lets a child act until something is true of them, with `others` standing in the lines.
+fn act_until(edit child: Child, others: [Child], is_done: fn(Child) -> Bool) {
+  var ground = Snow.new(12, 60), dice = Dice.new(1)
+  (routes, lines) = (Paths.new(ground, stand), Lines.of(others))
+  for tick in 0..day.ticks(60) {
+    _ = act(edit child, Surroundings { paths: routes, lines, tick }, edit ground, edit dice)
+    if is_done(child) { return }
+  }
+
+  panic("the child never got there")
+}
+
+fn choice_at(at: Vec2, others: [Child]) -> RunId {
+  var child = child_at(at, :pondering(0))
+  act_until(edit child, others, now => now.activity is :climbing)
+  child.mind.choice else panic("a climber has chosen")
+}
+
+test "a child takes the shorter climb, when the runs all look alike" {
+  expect runs.bowl(choice_at(vec2(10, 180), [])) == 0
+  expect runs.bowl(choice_at(vec2(310, 180), [])) == 3
+}
+
+test "a long line sends a child to another run" {
+  favorite = choice_at(vec2(10, 180), [])
+  line = List.filled_by(20, k => {
+    var other = child_at(runs.start(favorite), :queueing(0), number: k + 1)
+    other.mind.choose(List.filled_by(run_count, run => if run == favorite { 0 } else { 99 }))
+    other
+  })
+
+  expect choice_at(vec2(10, 180), line) != favorite
+}
+
+test "a mild ride makes a bold child bolder, and a wild one makes a timid child more careful" {
+  var bold = child_at(runs.start(2), :riding(Ride { run: 2 }), nerve: 70)
+  var timid = child_at(runs.start(10), :riding(Ride { run: 10 }), nerve: 20)
+  act_until(edit bold, [], now => now.rides == 1)
+  act_until(edit timid, [], now => now.rides == 1)
+  expect (bold.mind.nerve, timid.mind.nerve) == (74, 14)
+}
+
+test "a cold child fetches cocoa, and comes away braver and staying longer" {
+  var child = child_at(vec2(60, 180), :pondering(0))
+  child.is_cold = true
+  act_until(edit child, [], now => not now.is_cold)
+  expect (child.body.at - stand).length() < 18
+  expect child.mind.nerve == 55 and child.home_time == 9999 + day.ticks(20)
+}
+
+test "a child who dares no run stays put, and goes home without a ride" {
+  var child = child_at(vec2(300, 185), :pondering(0), nerve: 9)
+  child.home_time = day.ticks(10)
+  act_until(edit child, [], now => now.is_gone() or now.activity is :climbing)
+  expect child.is_gone() and child.rides == 0
+}
