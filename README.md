@@ -41,7 +41,7 @@ What counts as in the way or as the head of the line, that lines are served in o
 
 **Every sled stays with exactly one child** (crowd.stet). It's proved that each child on the hill has the sled that they brought, that no two have the same one, and that those on the hill and those who have gone home add up to all who came. A sled has no place of its own, so even a spill can't leave one behind. That it's drawn on its child's rope is only tested.
 
-Nothing is proved about motion, routes or the picture. Tests play whole days, and check that grooves and stairways form and stay apart, that bold and careful children end up on different runs, and that everyone gets home even if the viewer meddles. Others open the page on a GPU, and look for each kind of thing where a second copy of the world says that it should be. Those run on a software GPU, so the frame rate on a real one hasn't been measured.
+Nothing is proved about motion, routes or the picture. Tests play whole days, and check that grooves and stairways form and stay apart, that bold and careful children end up on different runs, and that everyone gets home even if the viewer meddles. Others open the page on a GPU, and look for the children, sleds, tracks, grooves, paths, flags, scenery and each tool's work where a second copy of the world says that they should be. Spray, lanterns and the night sky have only been looked at. Those tests run on a software GPU, so the frame rate on a real one hasn't been measured.
 
 Children don't collide with each other. Riders steer around the stand and the lone pines, but nothing guarantees that they miss.
 

@@ -1,5 +1,5 @@
 // The easiest way to walk somewhere. Trodden snow is easy, deep snow is hard and ice is worse, so
-// walkers follow each other's prints and keep off the runs. Stairways come from nothing more.
+// walkers follow each other's prints and keep off the runs. That's how stairways come about.
 import shading { Vec2, mix, sqrt, vec2 }
 import ./hill
 import ./runs
