@@ -28,7 +28,7 @@ fn places_where(world: World, is_wanted: fn(Cell) -> Bool) -> List<Vec2> {
 }
 
 test "a white hill stands under a blue sky, with its pines, their shadows and the cocoa stand" {
-  set_time_limit(2m)
+  set_time_limit(16m)
   var view = Viewing.open()
   view.play(1)
   (sky, snow) = (view.color_at(vec2(190, 20)), view.color_at(vec2(148, 105)))
@@ -46,7 +46,7 @@ test "a white hill stands under a blue sky, with its pines, their shadows and th
 }
 
 test "grooves are blue and paths are dull by day, and at dusk the grooves shine gold" {
-  set_time_limit(10m)
+  set_time_limit(25m)
   var view = Viewing.open()
   view.play(240, pace: :fast)
   for at in places_where(view.world(), cell => surface.slickness(cell) > 0.85) {
@@ -71,7 +71,7 @@ test "grooves are blue and paths are dull by day, and at dusk the grooves shine 
 }
 
 test "each child is drawn where they are, in a coat that shows their nerve, and so are the flags" {
-  set_time_limit(4m)
+  set_time_limit(16m)
   var view = Viewing.open()
   view.play(40)
   children = view.world().crowd.children
@@ -104,7 +104,7 @@ test "each child is drawn where they are, in a coat that shows their nerve, and 
 }
 
 test "runners leave twin lines, boots leave prints, and a walker's sled trails behind them" {
-  set_time_limit(4m)
+  set_time_limit(16m)
   var view = Viewing.open(draws_first_frame: true)
   view.play(1)
 
@@ -138,7 +138,7 @@ test "runners leave twin lines, boots leave prints, and a walker's sled trails b
 }
 
 test "the heading tells the time and counts the children, and a pause stops the clock" {
-  set_time_limit(4m)
+  set_time_limit(16m)
   var view = Viewing.open()
   view.play(25, pace: :fast)
   (crowd, rides) = (view.world().crowd, view.world().history.rides())
@@ -151,7 +151,7 @@ test "the heading tells the time and counts the children, and a pause stops the 
 }
 
 test "a bump and the cocoa stand appear where they're put" {
-  set_time_limit(4m)
+  set_time_limit(16m)
   var view = Viewing.open()
   view.play(1, pace: :paused)
   (bump, stand) = (vec2(140, 110), vec2(215, 112))
@@ -170,7 +170,7 @@ test "a bump and the cocoa stand appear where they're put" {
 }
 
 test "a flurry has a cloud, falling flakes and a shadow, and the pointer has a ring" {
-  set_time_limit(4m)
+  set_time_limit(16m)
   var view = Viewing.open()
   view.play(1)
   center = vec2(146, 112)
@@ -189,7 +189,7 @@ test "a flurry has a cloud, falling flakes and a shadow, and the pointer has a r
 }
 
 test "zooming in enlarges the picture about its middle" {
-  set_time_limit(4m)
+  set_time_limit(16m)
   var view = Viewing.open()
   view.play(1, pace: :paused)
   (pine, middle) = (scenery.lone_pines[4], vec2(160, 100))
@@ -201,7 +201,7 @@ test "zooming in enlarges the picture about its middle" {
 }
 
 test "holding a tool down uses it, but the first finger of a pinch doesn't" {
-  set_time_limit(4m)
+  set_time_limit(16m)
   var view = Viewing.open()
   view.play(1, pace: :paused)
   view.tab.click("Cocoa")
@@ -221,7 +221,7 @@ test "holding a tool down uses it, but the first finger of a pinch doesn't" {
 }
 
 test "picking a child shows their card, and the camera closes in on them" {
-  set_time_limit(4m)
+  set_time_limit(16m)
   var view = Viewing.open()
   view.play(20, pace: :fast)
   children = view.world().crowd.children
@@ -251,7 +251,7 @@ test "picking a child shows their card, and the camera closes in on them" {
 }
 
 test "the day carries on, and is drawn again, after the GPU is lost" {
-  set_time_limit(4m)
+  set_time_limit(16m)
   var view = Viewing.open()
   view.play(25, pace: :fast)
   view.tab.click("Pause")

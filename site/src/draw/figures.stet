@@ -74,7 +74,12 @@ pub fn Figure.color_at(self, at: Vec2, light: Light, lamplight: Rgb, blur: F32) 
   if ink.paint.a == 0 { return none }
 
   // Everything keeps some color after dark, and coats the most, so that children can be told apart.
-  least_light: F32 = if @shape is :kid(_) { 0.06 + light.darkness * 0.2 } else { 0.02 + light.darkness * 0.06 }
+  least_light: F32 = if @shape is :kid(_) {
+    0.06 + light.darkness * 0.2
+  } else {
+    0.02 + light.darkness * 0.06
+  }
+
   lit = (ink.paint.rgb() * (light.on(0.95) + lamplight + least_light) + ink.glow) / ink.paint.a
   develop(lit).opaque() * (ink.paint.a * @opacity)
 }
