@@ -1,7 +1,8 @@
 // Helpers for the tests that look at the page's picture.
-import shading { Vec2 }
+import shading { Vec2, vec2 }
 import test_tabs { BrowserTab, TestColor, css, open_blank_tab, wait }
 import ./controls { Pace, Tool }
+import ./day
 import ./session { Session }
 import ./world { World }
 
@@ -27,10 +28,12 @@ pub fn Viewing.open(draws_first_frame: Bool = false) -> Viewing {
 
 pub fn Viewing.world(self) -> read World { @twin.world }
 
+// A key, unlike a click, leaves the pointer where it is.
+fn Viewing.choose(self, pace: Pace) { @tab.press("{5 + Int(pace)}") }
+
 // Lets some tenths of a second pass, and draws only the last of them.
 pub fn Viewing.play(edit self, tenths: Int, pace: Pace = :normal) {
-  // A key, unlike a click, leaves the pointer where it is.
-  @tab.press("{5 + Int(pace)}")
+  @choose(pace)
   wait(100ms * (tenths - 1))
   @tab.set_gpu_drawing(true)
   wait(100ms)
@@ -43,10 +46,49 @@ pub fn Viewing.play(edit self, tenths: Int, pace: Pace = :normal) {
 // Clicks on a place with a tool. The page acts on that in its next frame.
 pub fn Viewing.use(edit self, tool: Tool, at: Vec2) {
   @tab.click(tool.label)
-  @tab.point_at(css("canvas"), F64(at.x) * scale, F64(at.y) * scale)
+  @point_at(at)
   @tab.pointer_down()
   @tab.pointer_up()
   @twin.press(tool, at)
+}
+
+// Holds a tool down at a place for some tenths of a second. Then it moves the pointer's ring out of
+// the way, pauses and draws.
+pub fn Viewing.hold(edit self, tool: Tool, at: Vec2, tenths: Int, pace: Pace = :paused) {
+  @choose(pace)
+  @tab.click(tool.label)
+  @point_at(at)
+  @tab.pointer_down()
+  wait(100ms * tenths)
+  @tab.pointer_up()
+  @point_at(vec2(160, 2))
+
+  // The tool waits out the first frame, and letting go counts as a click.
+  for tenth in 0..tenths {
+    if tenth > 0 { @twin.hold(tool, at, 0.1) }
+    @twin.pass(0.1 * pace.speed, _ => {})
+  }
+
+  @twin.press(tool, at)
+  @play(1, pace: :paused)
+}
+
+pub fn Viewing.point_at(self, at: Vec2) {
+  @tab.point_at(css("canvas"), F64(at.x) * scale, F64(at.y) * scale)
+}
+
+// Hurries on to a time on the clock, and pauses there.
+pub fn Viewing.play_until(edit self, time: Str) {
+  @choose(:fast)
+  while day.clock(@world().tick) != time {
+    @twin.pass(0.1 * Pace.fast.speed, _ => {})
+    wait(100ms)
+  }
+
+  @play(1, pace: :paused)
+
+  // The twin is still in step.
+  expect @tab.texts(css(".tally dd"))[2] == @world().history.rides().with_commas()
 }
 
 pub fn Viewing.color_at(self, at: Vec2) -> TestColor {

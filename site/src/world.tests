@@ -169,3 +169,8 @@ test "a meddling viewer can't strand a child or lose any snow, and the next day 
   run_for(edit world, 70)
   expect day.number(world.tick) == 2 and world.history.rides() > rides + 100
 }
+
+// Four places where grooves cross by 13:00.
+pub const crossings: List<Vec2> = [
+  vec2(53.75, 105), vec2(117.5, 145), vec2(185, 132.5), vec2(262.5, 82.5),
+]

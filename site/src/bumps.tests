@@ -1,0 +1,144 @@
+// Tests that look for the viewer's bumps in the page's picture.
+import shading { Vec2, direction, vec2 }
+import test_tabs { TestColor }
+import ./hill
+import ./viewing { Viewing, brightness }
+import ./world { crossings }
+
+with test_tabs
+
+const bare_snow: Vec2 = vec2(145, 105)
+
+// The first few of some places that no child is drawn over. Reading a pixel is slow, so it's few.
+fn uncovered(view: Viewing, places: [Vec2]) -> List<Vec2> {
+  children = view.world().crowd.children
+  var found =
+    places.filter(at => children.all(child => (child.body.at - vec2(0, 0.8) - at).length() > 2.3))
+  found.truncate(3)
+  found
+}
+
+// Places that are close to one, with the closest first.
+fn around(center: Vec2) -> List<Vec2> {
+  List
+    .filled_by(45, k => center + vec2(F32(k % 5 - 2), F32(k / 5 - 4)) * 0.8)
+    .sorted_by(at => (at - center).length())
+}
+
+// The middle one of three measures, so that one falling flake makes no difference.
+fn typical(view: Viewing, places: [Vec2], measure: fn(TestColor) -> Int) -> Int? {
+  found = uncovered(view, places)
+  if found.size < 3 { return none }
+  found.map(at => measure(view.color_at(at))).sorted()[1]
+}
+
+// Ice is colored, whether blue or gold, so it comes out low however bright it is.
+fn whiteness(color: TestColor) -> Int { min(color.r, min(color.g, color.b)) }
+
+// How white the open snow is at this hour, on a sunny slope that no test builds on.
+fn open_whiteness(view: Viewing) -> Int {
+  slope = List.filled_by(40, k => vec2(141 + F32(k % 4) * 2, 120 + F32(k / 4))).filter(at => {
+    cell = view.world().snow.cells[hill.cell_at(at)]
+    cell.polish + cell.tread < 100
+  })
+
+  typical(view, slope, whiteness) else panic("the open snow has been trampled")
+}
+
+// How a place stands out, in levels of 255. `whiter` compares its sunny side with the open snow,
+// `sides` compares that side with the far one, and `shadow` with the darkest ground beyond it.
+data Relief { whiter: Int, sides: Int, shadow: Int }
+
+// This is none if children are in the way.
+fn relief_at(view: Viewing, at: Vec2, open: Int) -> Relief? {
+  lit = uncovered(view, around(at + vec2(-3.2, -1))).map(place => view.color_at(place))
+  if lit.size < 3 { return none }
+  light = lit.map(brightness).sorted()[1]
+  far = try typical(view, around(at + vec2(4, -0.5)), brightness)
+  ray = try [F32(0.45), 0.65, 0.25, 0.85, 0.05]
+    .map(angle => List.filled_by(3, k => at + direction(angle) * (6 + F32(k) * 1.2)))
+    .first_where(places => uncovered(view, places).size == 3)
+  Relief {
+    whiter: lit.map(whiteness).sorted()[1] - open,
+    sides: light - far,
+    shadow: light - (try ray.map(place => brightness(view.color_at(place))).min()),
+  }
+}
+
+// The ticket's yardstick is a bump on bare snow at 13:00, whose shadow was 65 levels deep.
+fn Relief.is_mound(self) -> Bool { @whiter >= 5 and @sides >= 40 and @shadow > 65 }
+
+fn expect_mounds(view: Viewing, places: [Vec2]) {
+  open = open_whiteness(view)
+  reliefs = places.filter_map(at => relief_at(view, at, open))
+  expect reliefs.filter(relief => not relief.is_mound()) == []
+  expect reliefs.size == places.size
+}
+
+// The colors on three rings around a place. They keep clear of the pointer's own ring.
+fn surroundings(view: Viewing, at: Vec2) -> List<TestColor> {
+  List.filled_by(
+    36,
+    k => view.color_at(at + direction(F32(k) * 0.524) * [F32(4), 7.2, 8.8][k / 12]),
+  )
+}
+
+fn count_changed(before: [TestColor], after: [TestColor]) -> Int {
+  List
+    .filled_by(before.size, k => (whiteness(after[k]) - whiteness(before[k])).abs())
+    .count(change => change > 20)
+}
+
+test "bumps on the grooves are plain at once, and still are at dusk and at night" {
+  set_time_limit(40m)
+  var view = Viewing.open()
+  view.play_until("13:00")
+  for at in crossings { view.hold(:bump, at, 30) }
+  expect_mounds(view, crossings)
+
+  for time in ["13:30", "17:30", "2:40"] {
+    view.play_until(time)
+    expect_mounds(view, crossings)
+  }
+}
+
+test "a bump on bare snow is plain, and casts a shadow beyond its foot" {
+  set_time_limit(25m)
+  var view = Viewing.open()
+  view.play_until("13:00")
+  beyond = bare_snow + vec2(6.5, 4)
+  before = brightness(view.color_at(beyond))
+  view.hold(:bump, bare_snow, 30)
+  expect_mounds(view, [bare_snow])
+  expect brightness(view.color_at(beyond)) + 50 < before
+}
+
+test "a bump that's built at dusk stands out from the gold groove" {
+  set_time_limit(30m)
+  var view = Viewing.open()
+  view.play_until("17:30")
+  view.hold(:bump, crossings[0], 30)
+  expect_mounds(view, [crossings[0]])
+}
+
+test "a click makes a mound, holding makes it bigger, and it rises before the viewer lets go" {
+  set_time_limit(25m)
+  var view = Viewing.open()
+  view.play_until("13:00")
+  level = surroundings(view, crossings[2])
+  view.use(:bump, crossings[2])
+  view.play(1, pace: :paused)
+  expect_mounds(view, [crossings[2]])
+
+  clicked = count_changed(level, surroundings(view, crossings[2]))
+  view.hold(:bump, crossings[2], 30)
+  expect count_changed(level, surroundings(view, crossings[2])) * 2 > clicked * 3
+
+  other_level = surroundings(view, crossings[1])
+  view.point_at(crossings[1])
+  view.tab.pointer_down()
+  view.play(4, pace: :paused)
+  early = count_changed(other_level, surroundings(view, crossings[1]))
+  view.play(10, pace: :paused)
+  expect early >= 6 and count_changed(other_level, surroundings(view, crossings[1])) * 2 > early * 3
+}
