@@ -1,9 +1,12 @@
 // Tests that look for the viewer's bumps in the page's picture.
 import shading { Vec2, direction, vec2 }
 import test_tabs { TestColor }
+import ./dice { Dice }
 import ./hill
+import ./scenery
+import ./snow { Cell }
 import ./viewing { Viewing, brightness }
-import ./world { crossings }
+import ./world { World, crossings }
 
 with test_tabs
 
@@ -141,4 +144,104 @@ test "a click makes a mound, holding makes it bigger, and it rises before the vi
   early = count_changed(other_level, surroundings(view, crossings[1]))
   view.play(10, pace: :paused)
   expect early >= 6 and count_changed(other_level, surroundings(view, crossings[1])) * 2 > early * 3
+}
+
+type Surface = groove | stairway | bare
+
+fn Surface.is_at(self, cell: Cell) -> Bool {
+  match self {
+    :groove => cell.polish > 550
+    :stairway => cell.tread > 550
+    :bare => cell.polish + cell.tread == 0
+  }
+}
+
+// Draws a place on the hill's face that has this surface, and is well away from some others.
+fn draw_place(world: World, surface: Surface, taken: [Vec2], edit dice: Dice) -> Vec2 {
+  avoided = taken + scenery.lone_pines.map(pine => pine.at) + [world.stand(), vec2(144, 124)]
+  for _ in 0..99_999 {
+    at = vec2(dice.between(22, hill.width - 22), dice.between(50, hill.foot - 8))
+    if at.y < hill.brow(at.x) + 12 or avoided.any(other => (other - at).length() < 20) { continue }
+    if surface.is_at(world.snow.cells[hill.cell_at(at)]) { return at }
+  }
+
+  panic("there's no more room on a {surface.name}")
+}
+
+test "a bump of any size is plain on any surface, at every hour from then on" {
+  set_time_limit(40m)
+  var view = Viewing.open(), dice = Dice.new(1), built = List<Vec2>()
+  for time in ["11:00", "16:20", "18:10", "2:40"] {
+    view.play_until(time)
+    for surface in Surface.all {
+      at = draw_place(view.world(), surface, built, edit dice)
+      view.hold(:bump, at, if built.size % 2 == 0 { 1 } else { 15 })
+      built.push(at)
+    }
+
+    // The crowd on a stairway can be too thick to measure through, but it has gone by night.
+    open = open_whiteness(view)
+    reliefs = built.filter_map(at => relief_at(view, at, open))
+    expect reliefs.filter(relief => not relief.is_mound()) == []
+    expect reliefs.size >= if time == "2:40" { built.size } else { built.size * 2 / 3 }
+  }
+
+  view.play_until("8:10")
+  expect_mounds(view, built)
+}
+
+test "no groove, crossing or stairway of an untouched hill looks like a mound" {
+  set_time_limit(40m)
+  var view = Viewing.open(), dice = Dice.new(2)
+  for time in ["13:00", "17:30", "2:40"] {
+    view.play_until(time)
+    places = crossings
+      + List.filled_by(12, k => draw_place(view.world(), Surface.all[k % 2], [], edit dice))
+    open = open_whiteness(view)
+    reliefs = places.filter_map(at => relief_at(view, at, open))
+    expect reliefs.size >= 8 and reliefs.filter(relief => relief.is_mound()) == []
+  }
+}
+
+test "a deep drift from many flurries has no mound's shading, and a bump on top of it does" {
+  set_time_limit(25m)
+  var view = Viewing.open()
+  view.hold(:flurry, vec2(200, 178), 120, pace: :fast)
+  view.play(20, pace: :fast)
+  (top, cells) = (vec2(205, 179), view.world().snow.cells)
+  expect cells[hill.cell_at(top)].units() > 500
+
+  // This goes across the drift and down both of its banks, on snow that has no tracks.
+  levels = List
+    .filled_by(28, k => around(top + vec2(F32(k) * 2 - 27, 3)))
+    .map(
+      places => places.filter(
+        at => cells[hill.cell_at(at)].tread + cells[hill.cell_at(at)].polish < 150
+      )
+    )
+    .filter_map(places => typical(view, places, brightness))
+    .sorted()
+  expect levels.size >= 20 and levels[levels.size - 1] - levels[0] < 35
+
+  view.hold(:bump, top, 1)
+  expect_mounds(view, [top])
+}
+
+test "a bump shows through the pines and the cocoa stand that are in front of it" {
+  set_time_limit(16m)
+  var view = Viewing.open()
+  view.play(1, pace: :paused)
+  pine = scenery.lone_pines[4]
+  for at in [
+    pine.at - vec2(0, 4),
+    view.world().stand() - vec2(0, 4),
+    vec2(3, 125),
+    vec2(317, 140),
+  ] {
+    face = List.filled_by(9, k => at + vec2(F32(k % 3) - 2, F32(k / 3) - 1) * 0.8)
+    before = face.sum(place => whiteness(view.color_at(place))) / 9
+    view.hold(:bump, at, 10)
+    after = face.sum(place => whiteness(view.color_at(place))) / 9
+    expect after > 170 and after > before + 45
+  }
 }
