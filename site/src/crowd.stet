@@ -57,7 +57,7 @@ pub fn Crowd.act(
   edit dice: Dice,
 ) -> List<Finish> {
   claim carries_on(old @children, @children)
-  claim ground.fallen == old ground.fallen
+  claim ground.fallen == old ground.fallen and ground.heaped == old ground.heaped
 
   var finishes = List<Finish>()
   for edit child in @children {

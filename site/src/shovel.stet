@@ -27,7 +27,7 @@ pub fn heap(center: Vec2, seconds: F32, edit ground: Snow, edit dice: Dice) {
     (source, target) = (hill.cell_at(from), hill.cell_at(to))
     wanted = F32(tallest) * shading.smoothstep(1.1, 0, spread)
     if F32(ground.cells[target].units() - ground.cells[source].units()) >= wanted { continue }
-    ground.push(source, target, 1)
+    ground.heap(source, target)
     ground.pack(target, 2)
   }
 }

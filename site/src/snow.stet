@@ -12,18 +12,25 @@ pub const full_finish = 1000
 pub type Finish = Int where 0 <= it <= full_finish
 
 // `loose` and `packed` are units of snow. Runners leave `polish` on it, and boots leave `tread`.
-pub data Cell { loose: Size, packed: Size, polish: Finish = 0, tread: Finish = 0 }
+// `heaped` isn't more snow. It says how many units the cell owes to a bump that the viewer built.
+pub data Cell { loose: Size, packed: Size, polish: Finish = 0, tread: Finish = 0, heaped: Size = 0 }
 
 pub fn Cell.units(self) -> Int { @loose + @packed }
 
-pub type Snow { pub readonly cells: List<Cell>, pub readonly fallen: Int }
-  where cells.size == cell_count
+pub type Snow {
+  pub readonly cells: List<Cell>,
+  pub readonly fallen: Int,
+  pub readonly heaped: Int = 0,
+} where cells.size == cell_count
   // Every unit that has ever fallen is still on the hill.
   claim @cells.sum(cell => cell.loose + cell.packed) == @fallen
+  // The bumps hold all that has been heaped into them, and no more.
+  claim @cells.sum(cell => cell.heaped) == @heaped
 
 // An even blanket of loose snow, on top of older snow that's packed.
 pub fn Snow.new(loose: u8, packed: u8) -> Snow {
   claim result.fallen == (loose + packed) * cell_count
+  claim result.heaped == 0
 
   Snow {
     cells: List.filled(cell_count, Cell { loose, packed }),
@@ -40,7 +47,7 @@ spec fn differs_only_at(before: Snow, after: Snow, first: CellId, second: CellId
 
 // One unit falls from the sky. This is the only way that snow is added.
 pub fn Snow.fall(edit self, at: CellId) {
-  claim @fallen == old @fallen + 1
+  claim @fallen == old @fallen + 1 and @heaped == old @heaped
   claim @cells[at] == Cell { ..old @cells[at], loose: @cells[at].loose }
   claim @cells[at].loose == old @cells[at].loose + 1
   claim differs_only_at(old self, self, at, at)
@@ -50,14 +57,16 @@ pub fn Snow.fall(edit self, at: CellId) {
 }
 
 // Moves `units` from one cell to another, or as many as there are. Loose snow goes first, and all
-// of it lands loose.
+// of it lands loose. A bump is packed, so digging into its packed snow carries some of it along.
 pub fn Snow.push(edit self, from: CellId, to: CellId, units: Size) {
   spec moved = if from == to { 0 } else { min(units, old @cells[from].units()) }
 
-  claim @fallen == old @fallen
+  claim @fallen == old @fallen and @heaped == old @heaped
   claim @cells[from].units() == old @cells[from].units() - moved
   claim @cells[to].loose == old @cells[to].loose + moved
   claim @cells[to].packed == old @cells[to].packed
+  claim @cells[from].heaped
+    == max(old @cells[from].heaped - (old @cells[from].packed - @cells[from].packed), 0)
   claim differs_only_at(old self, self, from, to)
 
   if from == to { return }
@@ -66,6 +75,30 @@ pub fn Snow.push(edit self, from: CellId, to: CellId, units: Size) {
   @cells[from].loose -= loose
   @cells[from].packed -= packed
   @cells[to].loose += loose + packed
+
+  heaped = min(packed, @cells[from].heaped)
+  @cells[from].heaped -= heaped
+  @cells[to].heaped += heaped
+}
+
+// Shovels one unit onto a bump, if there's one to take. This is the only way that a bump is made.
+pub fn Snow.heap(edit self, from: CellId, to: CellId) {
+  spec moved = if from == to { 0 } else { min(1, old @cells[from].units()) }
+
+  claim @fallen == old @fallen
+  claim @cells[from].units() == old @cells[from].units() - moved
+  claim @cells[to].units() == old @cells[to].units() + moved
+  claim @cells[to].heaped == old @cells[to].heaped + moved
+  claim differs_only_at(old self, self, from, to)
+
+  if from == to or @cells[from].units() == 0 { return }
+  before = @cells[to].heaped
+  @push(from, to, 1)
+
+  // A unit that was dug out of another bump has been counted already.
+  if @cells[to].heaped > before { return }
+  @cells[to].heaped += 1
+  @heaped += 1
 }
 
 // Presses `units` of a cell's loose snow into packed snow, or as many as there are.

@@ -24,3 +24,19 @@ test "runners and boots undo each other's work" {
   snow.fade(7, 250)
   expect snow.cells[7].polish == 750
 }
+
+test "a bump goes where its packed snow is pushed, and not where the powder on top of it is" {
+  var snow = Snow.new(0, 10)
+  for _ in 0..4 { snow.heap(0, 1) }
+  snow.pack(1, 4)
+  snow.fall(1)
+  snow.push(1, 2, 1)
+  expect snow.cells[..3].map(cell => cell.heaped) == [0, 4, 0]
+
+  snow.push(1, 2, 3)
+  expect snow.cells[..3].map(cell => cell.heaped) == [0, 1, 3]
+
+  // Shoveling from one bump to another counts the unit just once.
+  snow.heap(1, 2)
+  expect snow.cells[..3].map(cell => cell.heaped) == [0, 0, 4] and snow.heaped == 4
+}

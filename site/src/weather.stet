@@ -35,7 +35,7 @@ pub fn Weather.send_flurry(edit self, at: Vec2) {
 }
 
 pub fn Weather.step(edit self, tick: Size, edit ground: Snow, edit dice: Dice) {
-  claim ground.fallen >= old ground.fallen
+  claim ground.fallen >= old ground.fallen and ground.heaped == old ground.heaped
 
   for edit flurry in @flurries {
     flurry.at += wind * tick_seconds

@@ -32,6 +32,8 @@ pub type World {
 
 // The day begins with some children already at the top, and others on their way up.
 pub fn World.new(seed: u32) -> World {
+  claim result.snow.heaped == 0
+
   fresh = Snow.new(12, 60)
   var world = World { paths: Paths.new(fresh, first_stand), snow: fresh, dice: Dice.new(seed) }
   for early in 0..early_birds {
@@ -54,6 +56,10 @@ fn early_place(early: Int, edit dice: Dice) -> Vec2 {
 pub fn World.hour(self) -> F32 { day.hour(@tick) }
 
 pub fn World.heap_snow(edit self, at: Vec2, seconds: F32) {
+  // Building a bump neither adds snow to the hill nor takes any away.
+  claim @snow.cells.sum(cell => cell.loose + cell.packed)
+    == old @snow.cells.sum(cell => cell.loose + cell.packed)
+
   shovel.heap(at, seconds, edit @snow, edit @dice)
   @revision += 1
 }
@@ -68,6 +74,9 @@ pub fn World.step(edit self) {
   // The hill never loses any snow.
   claim @snow.cells.sum(cell => cell.loose + cell.packed)
     >= old @snow.cells.sum(cell => cell.loose + cell.packed)
+
+  // Children and the weather can move a bump's snow about, but they never make or unmake any.
+  claim @snow.cells.sum(cell => cell.heaped) == old @snow.cells.sum(cell => cell.heaped)
 
   @tick += 1
   @revision += 1

@@ -174,3 +174,34 @@ test "a meddling viewer can't strand a child or lose any snow, and the next day 
 pub const crossings: List<Vec2> = [
   vec2(53.75, 105), vec2(117.5, 145), vec2(185, 132.5), vec2(262.5, 82.5),
 ]
+
+test "sleds jump and spill at bumps on the crossings, and what's heaped wears as the snow does" {
+  set_time_limit(15m)
+  var world = World.new(1), jumps = Set<Int>(), spills = Set<Int>()
+  run_for(edit world, 120)
+  for at in crossings { world.heap_snow(at, 3) }
+
+  for _ in 0..day.ticks(135) {
+    world.step()
+    for child in world.crowd.children {
+      bump = crossings.find_where(at => (child.body.at - at).length() < 16) else continue
+      if is_flying(child) { jumps.add(bump) }
+      if child.activity is :fallen(_) { spills.add(bump) }
+    }
+  }
+
+  expect jumps.size == 4 and spills.size == 4
+
+  // After another day's sleds, the picture would still show a bump just where the sleds feel one.
+  run_for(edit world, 380)
+  level = world.snow.fallen / snow.cell_count
+  for id, cell in world.snow.cells {
+    if cell.units() > level + 25 or cell.heaped > 15 {
+      // Some of it lies in the ring that the shovel scraped, which is up to 25 units deep.
+      expect -25 < cell.units() - level - cell.heaped < 15
+      expect crossings.any(at => (hill.center_of(id) - at).length() < 10)
+    }
+  }
+
+  expect crossings.all(at => world.snow.cells[hill.cell_at(at)].heaped > 60)
+}
