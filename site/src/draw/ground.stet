@@ -11,12 +11,13 @@ import ./snow_map { Patch }
 // marked it, and `lighting` has its lamplight and its shade.
 pub data Spot { at: Vec2, patch: Patch, marks: Vec2, lighting: Rgba }
 
+pub fn Spot.lamplight(self) -> Rgb { @lighting.rgb() / (@lighting.r * 0.5 + 1) }
+
 pub fn color_of(spot: Spot, light: Light, blur: F32) -> Rgb {
   Spot { at, patch, marks, lighting } = spot
-  shade = min(lighting.a + patch.shade, 1)
-  exposure =
-    (exposure_of(slope_at(at) + patch.slope * 1.3, light) + patch.crown * 0.4) * (1 - shade * 0.85)
-  lamplight = lighting.rgb() / (lighting.r * 0.5 + 1)
+  shade = min(lighting.a, 1)
+  exposure = exposure_of(slope_at(at) + patch.slope * 1.3, light) * (1 - shade * 0.85)
+  lamplight = spot.lamplight()
   dents = rgb(0.4, 0.29, 0.15) * max(marks.x * 0.9, marks.y)
   fresh = (light.on(exposure) + lamplight) * (shading.white - dents)
     + light.palette.direct * (glitter(at, light, blur) * exposure)

@@ -11,6 +11,7 @@ import ./flakes { Flake }
 import ./ground { Spot }
 import ./light { Light, develop }
 import ./lighting { Splash }
+import ./mounds { Mounds }
 import ./rings { Ring }
 import ./sky
 import ./snow_map { SnowMap }
@@ -20,11 +21,17 @@ import ./tracks { Tracks }
 const ticks_in_animation = day.ticks_per_day * 50
 
 // What the GPU keeps from one frame to the next. `revision` is the one of the snow that the map
-// shows.
-pub type Picture { map: SnowMap, tracks: Tracks, fixtures: List<Figure>, revision: Size? = none }
+// and the mounds show.
+pub type Picture {
+  map: SnowMap,
+  mounds: Mounds,
+  tracks: Tracks,
+  fixtures: List<Figure>,
+  revision: Size? = none,
+}
 
 pub fn Picture.new() -> Picture {
-  Picture { map: SnowMap(), tracks: Tracks(), fixtures: figures.fixtures() }
+  Picture { map: SnowMap(), mounds: Mounds(), tracks: Tracks(), fixtures: figures.fixtures() }
 }
 
 // Call this after each tick, so that no track is missed between frames.
@@ -39,7 +46,11 @@ pub fn Picture.draw(
   camera: Camera2d,
   rings: List<Ring>,
 ) {
-  if replace(edit @revision, world.revision) != world.revision { @map.update(world.snow) }
+  if replace(edit @revision, world.revision) != world.revision {
+    @map.update(world.snow)
+    @mounds.update(world.snow)
+  }
+
   @tracks.update(@map)
 
   var frame = g.Frame.new(canvas)
@@ -47,6 +58,7 @@ pub fn Picture.draw(
   standing = figures.gather(world, @fixtures, ahead, camera)
   layers = Layers {
     map: @map,
+    mounds: @mounds,
     marks: @tracks.texture,
     lighting: draw_lighting(
       edit frame,
@@ -88,6 +100,7 @@ fn draw_lighting(edit frame: g.Frame, camera: Camera2d, splashes: List<Splash>) 
 // What the last pass reads. `blur` is the width of a pixel.
 data Layers {
   map: SnowMap,
+  mounds: Mounds,
   marks: g.Texture,
   lighting: g.Texture,
   light: Light,
@@ -102,14 +115,14 @@ fn Layers.lighting_at(self, at: Vec2) -> Rgba {
 fn Layers.landscape(self, pixel: g.Fragment) -> Rgb {
   (at, marks) = (pixel.position_2d(), tracks.marks_at(@marks, pixel))
   coverage = smoothstep(-@blur, @blur, at.y - hill.skyline(at.x))
+  spot = Spot { at, patch: @map.at(at), marks, lighting: @lighting_at(at) }
   var color = black
   if coverage < 1 { color += sky.color_at(at, @light, @blur) * (1 - coverage) }
   if coverage > 0 {
-    spot = Spot { at, patch: @map.at(at, @light.shadow), marks, lighting: @lighting_at(at) }
-    color += ground.color_of(spot, @light, @blur) * coverage
+    color += ground.color_of(spot, @light, @blur) * @mounds.shadow_at(at, @light) * coverage
   }
 
-  color
+  @mounds.paint_over(color, spot, @light, @blur)
 }
 
 fn Layers.draw_figures(self, edit pass: g.RenderPass, standing: List<Figure>) {

@@ -70,33 +70,17 @@ pub fn uv_of(at: Vec2) -> Vec2 { at / vec2(hill.width, hill.height) }
 // This is 1 where there are cells, and fades to 0 at their edge. Beyond it, the snow is untouched.
 pub fn within(at: Vec2) -> F32 { smoothstep(0, 3, min(at.x, hill.width - at.x)) }
 
-// The snow at one place. `nearby_slickness` is averaged over several cells, `crown` is 1 on top of
-// a bump, and `shade` is the shadow of a bump.
-pub data Patch {
-  slope: Vec2,
-  slickness: F32,
-  roughness: F32,
-  nearby_slickness: F32,
-  shade: F32,
-  crown: F32,
-}
+// The snow at one place. `nearby_slickness` is averaged over several cells.
+pub data Patch { slope: Vec2, slickness: F32, roughness: F32, nearby_slickness: F32 }
 
-// `shadow` is where the top of something one unit tall casts its shadow.
-pub fn SnowMap.at(self, at: Vec2, shadow: Vec2) -> Patch {
-  depth = @depth_at(at)
-  looming = @depth_at(at - shadow * 3.5) - depth
-  rise = depth - (@depth_at(at + vec2(7, 0)) + @depth_at(at - vec2(7, 0))) / 2
+pub fn SnowMap.at(self, at: Vec2) -> Patch {
   here = @smoothed.sample(uv_of(at)) * within(at)
   Patch {
     slope: here.rg(),
     slickness: here.b,
     roughness: here.a,
     nearby_slickness: @smoothed.sample(uv_of(at), mip_level: 2.4).b * within(at),
-    shade: smoothstep(0.7, 1.7, looming) * within(at),
-    crown: smoothstep(0.8, 2.2, rise) * within(at),
   }
 }
-
-fn SnowMap.depth_at(self, at: Vec2) -> F32 { @cells.sample(uv_of(at)).r }
 
 pub fn SnowMap.powder_at(self, at: Vec2) -> F32 { @cells.sample(uv_of(at)).g }
