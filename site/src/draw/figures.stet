@@ -1,10 +1,12 @@
 // Everything that stands on the snow. It's all drawn in one go, from the back to the front.
 import shading { Camera2d, Quad, Rgb, Rgba, Vec2, smoothstep, vec2 }
 import ../child { Child }
+import ../hill
 import ../mind { run_count }
 import ../paths
 import ../runs
 import ../scenery
+import ../snow { Snow }
 import ../world { World }
 import ./ink { Ink }
 import ./kid { Kid }
@@ -40,8 +42,30 @@ pub fn gather(world: World, fixed: [Figure], ahead: F32, camera: Camera2d) -> Li
     figure => ((figure.at - middle).abs() - camera.size / 2).max(Vec2.zero()).length_squared()
       < 30 * 30
   )
+  for edit figure in figures { figure.fade_for_bumps(world.snow) }
+
   figures.sort_by(figure => figure.at.y)
   figures
+}
+
+// A pine or the stand fades when there's a bump behind it, so that the bump shows through. Pines
+// fade the most, since in the woods they stand several deep.
+fn Figure.fade_for_bumps(edit self, ground: Snow) {
+  match @shape {
+    :pine(height) => @opacity = 1 - bump_behind(@at, height, ground) * 0.8
+    :stand => @opacity = 1 - bump_behind(@at, 10, ground) * 0.4
+    :kid(_) | :flag(_) | :lamp => {}
+  }
+}
+
+// How surely a bump is behind something this tall, from 0 to 1.
+fn bump_behind(foot: Vec2, height: F32, ground: Snow) -> F32 {
+  var most = 0
+  for part in [vec2(0, -0.1), vec2(-0.25, -0.35), vec2(0.25, -0.35), vec2(0, -0.7)] {
+    most = max(most, ground.cells[hill.cell_at(foot + part * height)].heaped)
+  }
+
+  smoothstep(6, 16, F32(most))
 }
 
 // Children fade in and out at the gates.
