@@ -3,13 +3,16 @@ import math { tau }
 import shading { Vec2, direction }
 import ./dice { Dice }
 import ./hill
-import ./snow { Snow }
+import ./snow { Cell, Snow }
 
 pub const bump_radius: F32 = 5
 pub const reach: F32 = 12
 
-// A bump's peak stands at most this many units above the snow that it's built from.
+// A bump's peak is heaped until it stands this many units above the snow that it's built from.
 const tallest = 115
+
+// Snow that stands more than this many units above its surroundings, unheaped, is a drift.
+const least_drift = 40
 
 const shovelfuls_per_second: F32 = 9000
 
@@ -26,8 +29,14 @@ pub fn heap(center: Vec2, seconds: F32, edit ground: Snow, edit dice: Dice) {
     // Snow is only added where the bump is still short of a smooth dome.
     (source, target) = (hill.cell_at(from), hill.cell_at(to))
     wanted = F32(tallest) * shading.smoothstep(1.1, 0, spread)
-    if F32(ground.cells[target].units() - ground.cells[source].units()) >= wanted { continue }
+    if F32(height_of(ground.cells[target], ground.cells[source])) >= wanted { continue }
     ground.heap(source, target)
     ground.pack(target, 2)
   }
+}
+
+// How far a bump has risen above the snow around it. A drift that it's built on doesn't count.
+fn height_of(bump: Cell, around: Cell) -> Int {
+  rise = bump.units() - around.units()
+  if rise - bump.heaped > least_drift { bump.heaped } else { rise }
 }

@@ -21,3 +21,16 @@ test "nothing can be built in the sky, or off the edge" {
     expect heap_for(30, center).cells.all(cell => cell.units() == 72)
   }
 }
+
+test "a bump can be built on top of a drift that's already taller than one" {
+  var ground = Snow.new(12, 60), dice = Dice.new(1)
+  center = vec2(100.5, 120.5)
+  for cell in 0..snow.cell_count {
+    for _ in 0..(600 - (hill.center_of(cell) - center).length() * 30).to_int_clamped(0, 600) {
+      ground.fall(cell)
+    }
+  }
+
+  heap(center, 3, edit ground, edit dice)
+  expect ground.cells[hill.cell_at(center)].units() == 72 + 600 + tallest
+}

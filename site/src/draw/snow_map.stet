@@ -75,11 +75,13 @@ pub data Patch { slope: Vec2, slickness: F32, roughness: F32, nearby_slickness: 
 
 pub fn SnowMap.at(self, at: Vec2) -> Patch {
   here = @smoothed.sample(uv_of(at)) * within(at)
+  nearby = @smoothed.sample(uv_of(at), mip_level: 2.4) * within(at)
   Patch {
-    slope: here.rg(),
+    // Ruts are drawn in relief. The long banks of a deep drift aren't, or it would pass for a bump.
+    slope: here.rg() * smoothstep(0.13, 0.06, nearby.rg().length()),
     slickness: here.b,
     roughness: here.a,
-    nearby_slickness: @smoothed.sample(uv_of(at), mip_level: 2.4).b * within(at),
+    nearby_slickness: nearby.b,
   }
 }
 
