@@ -7,7 +7,7 @@ A coat shows its wearer's nerve, from blue for careful to red for bold. A start'
 | Key | Tool | |
 |-|-|-|
 | 1 | Look | Pick a child to follow, and see how scary each run looks to them. Drag to look around. |
-| 2 | Bump | Hold to heap up a bump. Sleds jump, swerve or spill, and those who see it think again. |
+| 2 | Bump | Click for a small bump, or hold for a big one. Sleds jump, swerve or spill, and those who see it think again. |
 | 3 | Flurry | Send a cloud to bury the tracks. |
 | 4 | Cocoa | Move the stand, and watch new paths wear in. Cocoa makes a child braver, and they stay longer. |
 | 5, 6, 7 | | Pause, play, or hurry at five times the speed. |
@@ -40,6 +40,13 @@ What counts as in the way or as the head of the line, that lines are served in o
 - Polishing raises a cell's polish up to a limit, and roughening lowers it. That sleds do the one and boots the other is only tested.
 
 **Every sled stays with exactly one child** (crowd.stet). It's proved that each child on the hill has the sled that they brought, that no two have the same one, and that those on the hill and those who have gone home add up to all who came. A sled has no place of its own, so even a spill can't leave one behind. That it's drawn on its child's rope is only tested.
+
+**A bump that the viewer has built can be seen, and no other snow looks like one** (snow.stet, draw/mounds.stet). A bump stands as a mound of clean snow with an outline, a lit side and a shadow, on any surface and at any hour. It takes no polish or steps in the picture, though sleds still feel them. A pine or the stand fades while there's a bump behind it. Each cell counts the snow that was heaped there, and mounds are drawn from that count alone. A drift from flurries looks level however deep it is, though sleds feel its banks. It's proved that:
+- A new hill has no heaped snow, and no tick changes the total of it.
+- Each unit that's shoveled onto a cell counts as heaped there.
+- Building a bump neither adds snow to the hill nor takes any away.
+
+That the heaped snow stays where sleds feel the bump, and all of how it looks, are only tested. bumps.tests measures mounds in the picture on grooves, stairways, bare snow and a drift, from morning to the next dawn, and looks for false ones on an untouched hill. The outline has only been looked at. Children are drawn over a mound, so a thick crowd can cover part of one.
 
 Nothing is proved about motion, routes or the picture. Tests play whole days, and check that grooves and stairways form and stay apart, that bold and careful children end up on different runs, and that everyone gets home even if the viewer meddles. Others open the page on a GPU, and look for the children, sleds, tracks, grooves, paths, flags, scenery and each tool's work where a second copy of the world says that they should be. Spray, lanterns and the night sky have only been looked at. Those tests run on a software GPU, so the frame rate on a real one hasn't been measured.
 
