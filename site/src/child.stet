@@ -61,6 +61,10 @@ pub data Child {
 
 pub fn Child.is_riding(self) -> Bool { @activity is :riding(_) }
 
+pub spec fn Child.is_riding_on(self, run: RunId) -> Bool {
+  @activity is :riding(ride) and ride.run == run
+}
+
 pub fn Child.is_gone(self) -> Bool { @activity is :gone }
 
 // Whether the child is at the very front of the line for this run.

@@ -8,6 +8,7 @@ import ./lines { Lines }
 import ./mind { Impression, RunId, run_count }
 import ./paths { Paths }
 import ./ride { swerve }
+import ./rules { ends_ride, nerve_has_cause }
 import ./runs
 import ./scenery
 import ./snow { Snow }
@@ -20,6 +21,22 @@ pub data Surroundings { paths: read Paths, lines: read Lines, tick: Size }
 pub data Finish { run: RunId, rider: Size, at: Vec2, impression: Impression }
 
 pub fn act(edit child: Child, around: Surroundings, edit ground: Snow, edit dice: Dice) -> Finish? {
+  spec was = old child
+
+  // A ride is reported just when it ends, and as the rider felt it.
+  claim (result is not none) == ends_ride(was, child)
+  claim if result is some(finish) {
+    was.is_riding_on(finish.run)
+      and finish.rider == child.number
+      and finish.impression.is_spill == (child.activity is :fallen(_))
+      and mind.nerve_follows(was.mind.nerve, child.mind.nerve, finish.impression)
+      and mind.learns_only(was.mind, child.mind, finish.run, finish.impression)
+  } else {
+    child.mind.beliefs == was.mind.beliefs
+  }
+
+  claim nerve_has_cause(was, child)
+
   match child.activity {
     :pondering(until) => ponder(edit child, until, around, edit dice)
     :climbing => climb(edit child, around, edit ground, edit dice)

@@ -60,14 +60,23 @@ pub fn Mind.choose(edit self, bothers: [Int]) {
   @choice = best
 }
 
+// A child has learned from a ride on one run. What they believe of it has moved toward that ride
+// and no further, and what they believe of the others is as it was.
+pub spec fn learns_only(before: Mind, after: Mind, run: RunId, ride: Impression) -> Bool {
+  (was, now) = (before.beliefs[run], after.beliefs[run])
+  now.rides_seen > was.rides_seen
+    and min(was.fright, ride.fright) <= now.fright <= max(was.fright, ride.fright)
+    and min(was.fun, ride.fun) <= now.fun <= max(was.fun, ride.fun)
+    and every other in 0..run_count {
+      other == run or after.beliefs[other] == before.beliefs[other]
+    }
+}
+
 // Learns from someone else's ride. If it makes the chosen run look too much, the child backs out.
 pub fn Mind.watch(edit self, run: RunId, seen: Impression) {
-  spec believed = old @beliefs[run].fright
-
   claim @nerve == old @nerve
-  claim min(believed, seen.fright) <= @beliefs[run].fright <= max(believed, seen.fright)
   claim if old @beliefs[run].rides_seen == 0 { @beliefs[run].fright == seen.fright }
-  claim every other in 0..run_count { other == run or @beliefs[other] == (old @beliefs)[other] }
+  claim learns_only(old self, self, run, seen)
   claim @choice == if old @choice == run and not @dares(run) { none } else { old @choice }
 
   @beliefs[run] = @beliefs[run].after(seen)
@@ -78,15 +87,20 @@ pub fn Mind.watch(edit self, run: RunId, seen: Impression) {
 // bad scare makes them more careful.
 pub fn Mind.reflect(edit self, run: RunId, felt: Impression) {
   claim @choice is none
-  claim if felt.is_spill or felt.fright > old @nerve + tolerated_scare {
-    @nerve < old @nerve or @nerve == 0
-  } else {
-    @nerve > old @nerve or @nerve == 100
-  }
+  claim nerve_follows(old @nerve, @nerve, felt)
+  claim learns_only(old self, self, run, felt)
 
   @nerve = (@nerve + nerve_change(@nerve, felt)).clamp(0, 100)
   @beliefs[run] = @beliefs[run].after(felt).after(felt)
   @choice = none
+}
+
+pub spec fn nerve_follows(before: Level, after: Level, felt: Impression) -> Bool {
+  if felt.is_spill or felt.fright > before + tolerated_scare {
+    after < before or after == 0
+  } else {
+    after > before or after == 100
+  }
 }
 
 // A ride can be this much scarier than a child's nerve, and still feel like a triumph.
@@ -100,7 +114,8 @@ fn nerve_change(nerve: Level, felt: Impression) -> Int {
 
 // Cocoa restores a little courage.
 pub fn Mind.take_heart(edit self) {
-  claim @nerve >= old @nerve
+  claim @nerve > old @nerve or @nerve == 100
+  claim @beliefs == old @beliefs and @choice == old @choice
 
   @nerve = min(@nerve + 5, 100)
 }
@@ -108,6 +123,7 @@ pub fn Mind.take_heart(edit self) {
 // Gives up on the chosen run, as for a rest.
 pub fn Mind.give_up(edit self) {
   claim @choice is none
+  claim @nerve == old @nerve and @beliefs == old @beliefs
 
   @choice = none
 }
