@@ -4,8 +4,10 @@ import shading { Vec2 }
 import ./child { Body, Child, Sled, SledKind }
 import ./dice { Dice }
 import ./habits { Finish, Surroundings }
-import ./mind { Mind, RunId }
+import ./lines { Lines }
+import ./mind { Mind, RunId, run_count }
 import ./ride { Ride }
+import ./rules { nerve_has_cause }
 import ./runs
 import ./snow { Snow }
 
@@ -49,6 +51,17 @@ spec fn carries_on(before: [Child], after: [Child]) -> Bool {
   }
 }
 
+// A child's own doings can only change what they believe of a run that they've just come down, and
+// nobody joins a line straight from a ride or from cocoa.
+spec fn acts_fairly(was: Child, now: Child) -> Bool {
+  nerve_has_cause(was, now)
+    and (now.activity is not :queueing(_) or was.activity is :climbing | :queueing(_))
+    and every run in 0..run_count {
+      now.mind.beliefs[run] == was.mind.beliefs[run]
+        or (was.is_riding_on(run) and not now.is_riding())
+    }
+}
+
 // Moves every child on by one tick, and returns the rides that have ended.
 pub fn Crowd.act(
   edit self,
@@ -58,6 +71,12 @@ pub fn Crowd.act(
 ) -> List<Finish> {
   claim carries_on(old @children, @children)
   claim ground.fallen == old ground.fallen and ground.heaped == old ground.heaped
+  claim every index, now in @children { acts_fairly((old @children)[index], now) }
+  claim every finish in result {
+    any index, was in old @children {
+      was.is_riding_on(finish.run) and not @children[index].is_riding()
+    }
+  }
 
   var finishes = List<Finish>()
   for edit child in @children {
@@ -69,12 +88,27 @@ pub fn Crowd.act(
   finishes
 }
 
-// Lets those who were watching a ride learn from it.
-pub fn Crowd.witness(edit self, finish: Finish, edit dice: Dice) {
-  claim carries_on(old @children, @children)
+// Watching changes nothing but a child's mind, and there it leaves alone their nerve and what they
+// believe of the runs that weren't ridden.
+spec fn may_have_watched(was: Child, now: Child, finishes: [Finish]) -> Bool {
+  identical(now, Child { ..was, mind: now.mind })
+    and now.mind.nerve == was.mind.nerve
+    and every run in 0..run_count {
+      now.mind.beliefs[run] == was.mind.beliefs[run] or any finish in finishes { finish.run == run }
+    }
+}
 
-  for edit child in @children {
-    if habits.notices(child, finish, edit dice) { child.mind.watch(finish.run, finish.impression) }
+// Lets those who were watching some rides learn from them.
+pub fn Crowd.witness(edit self, finishes: [Finish], edit dice: Dice) {
+  claim carries_on(old @children, @children)
+  claim every index, now in @children { may_have_watched((old @children)[index], now, finishes) }
+
+  for finish in finishes {
+    for edit child in @children {
+      if habits.notices(child, finish, edit dice) {
+        child.mind.watch(finish.run, finish.impression)
+      }
+    }
   }
 }
 
@@ -114,6 +148,7 @@ pub fn Crowd.push_off(edit self, index: Size, run: RunId) -> Bool {
   }
 
   claim @children.size == old @children.size and @children[index].sled == rider.sled
+  claim may_have_pushed_off(rider, @children[index])
   claim every other in 0..@children.size {
     other == index or identical(@children[other], (old @children)[other])
   }
@@ -122,4 +157,22 @@ pub fn Crowd.push_off(edit self, index: Size, run: RunId) -> Bool {
   @children[index].body.at = runs.start(run)
   @children[index].activity = :riding(Ride { run })
   true
+}
+
+// A child is either just as they were, or has gone from a line to a ride with the same mind.
+spec fn may_have_pushed_off(was: Child, now: Child) -> Bool {
+  identical(now, was)
+    or (was.activity is :queueing(_)
+      and now.is_riding()
+      and identical(now, Child { ..was, body: now.body, activity: now.activity }))
+}
+
+// Lets whoever has waited longest at each start go, if they can.
+pub fn Crowd.serve(edit self, lines: Lines) {
+  claim @children.size == old @children.size
+  claim every index, now in @children { may_have_pushed_off((old @children)[index], now) }
+
+  for run in 0..run_count {
+    if lines.first(run) is some(index) { _ = @push_off(index, run) }
+  }
 }

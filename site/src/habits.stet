@@ -27,6 +27,7 @@ pub fn act(edit child: Child, around: Surroundings, edit ground: Snow, edit dice
   claim (result is not none) == ends_ride(was, child)
   claim if result is some(finish) {
     was.is_riding_on(finish.run)
+      and child.activity is :pondering(_) | :fallen(_)
       and finish.rider == child.number
       and finish.impression.is_spill == (child.activity is :fallen(_))
       and mind.nerve_follows(was.mind.nerve, child.mind.nerve, finish.impression)
@@ -36,6 +37,7 @@ pub fn act(edit child: Child, around: Surroundings, edit ground: Snow, edit dice
   }
 
   claim nerve_has_cause(was, child)
+  claim if child.activity is :queueing(_) { was.activity is :climbing | :queueing(_) }
 
   match child.activity {
     :pondering(until) => ponder(edit child, until, around, edit dice)

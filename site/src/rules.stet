@@ -1,5 +1,6 @@
 // What may become of the children in one tick. These are only for claims, and never run.
 import ./child { Child }
+import ./mind { RunId, run_count }
 
 pub spec fn ends_ride(was: Child, now: Child) -> Bool { was.is_riding() and not now.is_riding() }
 
@@ -15,5 +16,26 @@ pub spec fn nerve_has_cause(was: Child, now: Child) -> Bool {
     now.mind.nerve > was.mind.nerve or now.mind.nerve == 100
   } else {
     now.mind.nerve == was.mind.nerve
+  }
+}
+
+// Someone who was riding this run has come to the end of it.
+pub spec fn ride_ends_on(run: RunId, before: [Child], after: [Child]) -> Bool {
+  any was in before {
+    was.is_riding_on(run) and every now in after { now.number != was.number or not now.is_riding() }
+  }
+}
+
+// Nerve changes only by a child's own ride or by cocoa, and a belief about a run changes only when
+// a ride on that run ends.
+pub spec fn minds_have_causes(before: [Child], after: [Child]) -> Bool {
+  every was in before {
+    every now in after {
+      if now.number == was.number {
+        nerve_has_cause(was, now) and every run in 0..run_count {
+          now.mind.beliefs[run] == was.mind.beliefs[run] or ride_ends_on(run, before, after)
+        }
+      }
+    }
   }
 }

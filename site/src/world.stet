@@ -10,6 +10,7 @@ import ./history { History }
 import ./lines { Lines }
 import ./mind { run_count }
 import ./paths { Paths }
+import ./rules
 import ./shovel
 import ./snow { Snow }
 import ./weather { Weather }
@@ -29,6 +30,10 @@ pub type World {
   paths: Paths,
   dice: Dice,
 }
+  // These hold of each tick and each of the viewer's tools, and of any that's added later.
+  claim every method {
+    rules.minds_have_causes(old @crowd.children, @crowd.children)
+  }
 
 // The day begins with some children already at the top, and others on their way up.
 pub fn World.new(seed: u32) -> World {
@@ -95,12 +100,8 @@ fn World.move_children(edit self) {
   lines = Lines.of(@crowd.children)
   around = Surroundings { paths: @paths, lines, tick: @tick }
   finishes = @crowd.act(around, edit @snow, edit @dice)
-  for finish in finishes {
-    @crowd.witness(finish, edit @dice)
-    @history.record(finish.run, finish.rider)
-  }
+  for finish in finishes { @history.record(finish.run, finish.rider) }
 
-  for run in 0..run_count {
-    if lines.first(run) is some(index) { _ = @crowd.push_off(index, run) }
-  }
+  @crowd.witness(finishes, edit @dice)
+  @crowd.serve(lines)
 }
