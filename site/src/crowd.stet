@@ -7,7 +7,7 @@ import ./habits { Finish, Surroundings }
 import ./lines { Lines }
 import ./mind { Mind, RunId, run_count }
 import ./ride { Ride }
-import ./rules { nerve_has_cause }
+import ./rules { has_clear_start, nerve_has_cause }
 import ./runs
 import ./snow { Snow }
 
@@ -20,6 +20,10 @@ pub type Crowd {
   claim every child in @children { child.sled.owner == child.number and child.number < @arrived }
   claim every later in 0..@children.size {
     every earlier in 0..later { @children[earlier].sled.owner < @children[later].sled.owner }
+  }
+  // All the way down, a rider is on the run that they chose, and so believes that they dare it.
+  claim every child in @children {
+    if child.activity is :riding(ride) { child.mind.choice == ride.run }
   }
   // Every sled that was ever brought is here with its child, or has gone home with them.
   claim @children.size + @gone_home == @arrived
@@ -47,7 +51,7 @@ spec fn carries_on(before: [Child], after: [Child]) -> Bool {
   before.size == after.size and every index in 0..before.size {
     after[index].number == before[index].number
       and after[index].sled == before[index].sled
-      and (before[index].is_riding() or not after[index].is_riding())
+      and if after[index].activity is :riding(ride) { before[index].is_riding_on(ride.run) }
   }
 }
 
@@ -128,6 +132,8 @@ pub fn Crowd.find(self, number: Size) -> Size? {
 }
 
 pub fn Crowd.is_blocked(self, run: RunId) -> Bool {
+  claim result == any child in @children { runs.is_in_the_way(run, child.body.at) }
+
   @children.any(child => runs.is_in_the_way(run, child.body.at))
 }
 
@@ -142,6 +148,7 @@ pub fn Crowd.push_off(edit self, index: Size, run: RunId) -> Bool {
   claim if result {
     @children[index].activity is :riding(ride)
       and ride.run == run
+      and identical(@children[index].body.at, runs.start(run))
       and rider.mind.beliefs[run].fright <= rider.mind.nerve
   } else {
     identical(self, old self)
@@ -171,8 +178,22 @@ spec fn may_have_pushed_off(was: Child, now: Child) -> Bool {
 pub fn Crowd.serve(edit self, lines: Lines) {
   claim @children.size == old @children.size
   claim every index, now in @children { may_have_pushed_off((old @children)[index], now) }
+  claim every index, now in @children {
+    (old @children)[index].is_riding() or has_clear_start(now, @children)
+  }
 
   for run in 0..run_count {
+    invariant every index, now in @children {
+      (old @children)[index].is_riding() or has_clear_start(now, @children)
+    }
+
+    // Stepping onto this start doesn't block one that someone else has just stepped onto.
+    prove every other in 0..run_count {
+      runs.is_in_the_way(other, runs.start(run)) == (other == run)
+    } by {
+      runs.blocks_one_run(other, run)
+    }
+
     if lines.first(run) is some(index) { _ = @push_off(index, run) }
   }
 }

@@ -1,6 +1,7 @@
 // What may become of the children in one tick. These are only for claims, and never run.
 import ./child { Child }
 import ./mind { RunId, run_count }
+import ./runs
 
 pub spec fn ends_ride(was: Child, now: Child) -> Bool { was.is_riding() and not now.is_riding() }
 
@@ -36,6 +37,26 @@ pub spec fn minds_have_causes(before: [Child], after: [Child]) -> Bool {
           now.mind.beliefs[run] == was.mind.beliefs[run] or ride_ends_on(run, before, after)
         }
       }
+    }
+  }
+}
+
+// A child who has just begun a ride is on the start of the run that they chose, and nobody else is
+// in the way of it.
+pub spec fn has_clear_start(rider: Child, crowd: [Child]) -> Bool {
+  if rider.activity is :riding(ride) {
+    identical(rider.body.at, runs.start(ride.run)) and every other in crowd {
+      other.number == rider.number or not runs.is_in_the_way(ride.run, other.body.at)
+    }
+  }
+}
+
+// Whoever is riding either has a clear start, or was on the same run already.
+pub spec fn starts_are_clear(before: [Child], after: [Child]) -> Bool {
+  every now in after {
+    if now.activity is :riding(ride) {
+      has_clear_start(now, after)
+        or any was in before { was.number == now.number and was.is_riding_on(ride.run) }
     }
   }
 }

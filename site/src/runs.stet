@@ -33,6 +33,20 @@ pub fn is_in_the_way(run: RunId, at: Vec2) -> Bool {
   offset.x.abs() <= 3 and -0.4 <= offset.y <= 5.5
 }
 
+// The build works this out, since the prover can't follow the hill's curves.
+const starts_are_apart: Bool = List.filled_by(run_count, run => run).all(run => {
+  List
+    .filled_by(run_count, other => other)
+    .all(other => is_in_the_way(run, start(other)) == (other == run))
+})
+
+// Someone on a start is in the way of that run, and of no other.
+pub proof fn blocks_one_run(run: RunId, other: RunId) {
+  claim is_in_the_way(run, start(other)) == (other == run)
+
+  prove starts_are_apart
+}
+
 pub fn is_below_a_start(at: Vec2) -> Bool {
   0 < at.y - hill.brow(at.x) < 10 and starts.any(start => (at.x - start.x).abs() < spacing * 0.55)
 }

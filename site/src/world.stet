@@ -31,6 +31,7 @@ pub type World {
   dice: Dice,
 }
   // These hold of each tick and each of the viewer's tools, and of any that's added later.
+  claim every method { rules.starts_are_clear(old @crowd.children, @crowd.children) }
   claim every method {
     rules.minds_have_causes(old @crowd.children, @crowd.children)
   }
