@@ -34,6 +34,7 @@ pub fn Crowd.admit(edit self, take mind: Mind, kind: SledKind, at: Vec2, home_ti
   claim @arrived == old @arrived + 1 and @gone_home == old @gone_home
   claim identical(@children[..old @children.size], (old @children)[..])
   claim not @children[old @children.size].is_riding()
+  claim @children[old @children.size].number == old @arrived
 
   @children.push(Child {
     number: @arrived,
@@ -55,11 +56,12 @@ spec fn carries_on(before: [Child], after: [Child]) -> Bool {
   }
 }
 
-// A child's own doings can only change what they believe of a run that they've just come down, and
-// nobody joins a line straight from a ride or from cocoa.
+// A child's own doings can only change what they believe of a run that they've just come down.
+// Nobody joins a line without climbing to it, or is gone without walking off.
 spec fn acts_fairly(was: Child, now: Child) -> Bool {
   nerve_has_cause(was, now)
     and (now.activity is not :queueing(_) or was.activity is :climbing | :queueing(_))
+    and (not now.is_gone() or was.activity is :leaving | :gone)
     and every run in 0..run_count {
       now.mind.beliefs[run] == was.mind.beliefs[run]
         or (was.is_riding_on(run) and not now.is_riding())
@@ -119,6 +121,9 @@ pub fn Crowd.witness(edit self, finishes: [Finish], edit dice: Dice) {
 // Takes out the children who have left the hill, and their sleds with them.
 pub fn Crowd.see_off(edit self) {
   claim identical(@children, (old @children).filter(child => not child.is_gone()))
+  claim every was in old @children {
+    was.is_gone() or any now in @children { now.number == was.number }
+  }
 
   before = @children.size
   @children.retain(child => not child.is_gone())

@@ -38,6 +38,7 @@ pub fn act(edit child: Child, around: Surroundings, edit ground: Snow, edit dice
 
   claim nerve_has_cause(was, child)
   claim if child.activity is :queueing(_) { was.activity is :climbing | :queueing(_) }
+  claim if child.is_gone() { was.activity is :leaving | :gone }
 
   match child.activity {
     :pondering(until) => ponder(edit child, until, around, edit dice)

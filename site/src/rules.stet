@@ -60,3 +60,15 @@ pub spec fn starts_are_clear(before: [Child], after: [Child]) -> Bool {
     }
   }
 }
+
+// Each child is still here with the same sled, unless they were on their way home. Anyone else has
+// just arrived, and `arrived` is how many came before.
+pub spec fn sleds_stay(before: [Child], after: [Child], arrived: Size) -> Bool {
+  (every was in before {
+    was.activity is :leaving | :gone or any now in after { now.number == was.number }
+  })
+    and every now in after {
+      now.number >= arrived
+        or any was in before { was.number == now.number and was.sled == now.sled }
+    }
+}

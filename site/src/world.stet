@@ -33,6 +33,9 @@ pub type World {
   // These hold of each tick and each of the viewer's tools, and of any that's added later.
   claim every method { rules.starts_are_clear(old @crowd.children, @crowd.children) }
   claim every method {
+    rules.sleds_stay(old @crowd.children, @crowd.children, old @crowd.arrived)
+  }
+  claim every method {
     rules.minds_have_causes(old @crowd.children, @crowd.children)
   }
 
@@ -92,12 +95,32 @@ pub fn World.step(edit self) {
     arrivals.welcome(edit @crowd, at, @tick, edit @dice)
   }
 
+  spec welcomed = @crowd.children
+  prove every index, was in old @crowd.children { identical(welcomed[index], was) }
+
   @move_children()
+  spec moved = @crowd.children
+  prove every index, was in old @crowd.children {
+    moved[index].number == was.number
+      and moved[index].sled == was.sled
+      and (not moved[index].is_gone() or was.activity is :leaving | :gone)
+  }
+
+  prove rules.sleds_stay(old @crowd.children, moved, old @crowd.arrived)
+
   @weather.step(@tick, edit @snow, edit @dice)
   @crowd.see_off()
 }
 
 fn World.move_children(edit self) {
+  claim @crowd.children.size == old @crowd.children.size and @crowd.arrived == old @crowd.arrived
+  claim every index, was in old @crowd.children {
+    now = @crowd.children[index]
+    now.number == was.number
+      and now.sled == was.sled
+      and (not now.is_gone() or was.activity is :leaving | :gone)
+  }
+
   lines = Lines.of(@crowd.children)
   around = Surroundings { paths: @paths, lines, tick: @tick }
   finishes = @crowd.act(around, edit @snow, edit @dice)
