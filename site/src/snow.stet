@@ -26,6 +26,8 @@ pub type Snow {
   claim @cells.sum(cell => cell.loose + cell.packed) == @fallen
   // The bumps hold all that has been heaped into them, and no more.
   claim @cells.sum(cell => cell.heaped) == @heaped
+  // No cell counts more heaped snow than it has, so a mound is never drawn from snow that has gone.
+  claim every cell in @cells { cell.heaped <= cell.loose + cell.packed }
 
 // An even blanket of loose snow, on top of older snow that's packed.
 pub fn Snow.new(loose: u8, packed: u8) -> Snow {
@@ -57,7 +59,8 @@ pub fn Snow.fall(edit self, at: CellId) {
 }
 
 // Moves `units` from one cell to another, or as many as there are. Loose snow goes first, and all
-// of it lands loose. A bump is packed, so digging into its packed snow carries some of it along.
+// of it lands loose. A bump is packed, so digging into its packed snow carries some of it along,
+// as does taking loose snow from a cell that has no other.
 pub fn Snow.push(edit self, from: CellId, to: CellId, units: Size) {
   spec moved = if from == to { 0 } else { min(units, old @cells[from].units()) }
 
@@ -65,8 +68,13 @@ pub fn Snow.push(edit self, from: CellId, to: CellId, units: Size) {
   claim @cells[from].units() == old @cells[from].units() - moved
   claim @cells[to].loose == old @cells[to].loose + moved
   claim @cells[to].packed == old @cells[to].packed
-  claim @cells[from].heaped
-    == max(old @cells[from].heaped - (old @cells[from].packed - @cells[from].packed), 0)
+  claim @cells[from].heaped == min(
+    max(old @cells[from].heaped - (old @cells[from].packed - @cells[from].packed), 0),
+    @cells[from].units(),
+  )
+
+  // Heaped snow only goes where snow goes.
+  claim 0 <= @cells[to].heaped - old @cells[to].heaped <= moved
   claim differs_only_at(old self, self, from, to)
 
   if from == to { return }
@@ -76,7 +84,8 @@ pub fn Snow.push(edit self, from: CellId, to: CellId, units: Size) {
   @cells[from].packed -= packed
   @cells[to].loose += loose + packed
 
-  heaped = min(packed, @cells[from].heaped)
+  left = @cells[from].units()
+  heaped = max(min(packed, @cells[from].heaped), @cells[from].heaped - left)
   @cells[from].heaped -= heaped
   @cells[to].heaped += heaped
 }

@@ -40,3 +40,15 @@ test "a bump goes where its packed snow is pushed, and not where the powder on t
   snow.heap(1, 2)
   expect snow.cells[..3].map(cell => cell.heaped) == [0, 0, 4] and snow.heaped == 4
 }
+
+test "a bump's snow that has landed loose on bare ground is still its snow when it's pushed on" {
+  var snow = Snow.new(0, 10)
+  for _ in 0..10 { snow.heap(0, 1) }
+  snow.pack(1, 10)
+
+  // Cell 0 has been dug to the ground. One sled knocks some of the bump in, and the next plows it.
+  snow.push(1, 0, 3)
+  snow.push(0, 2, 2)
+  expect snow.cells[0] == Cell { loose: 1, packed: 0, heaped: 1 }
+  expect snow.cells[..3].map(cell => cell.heaped) == [1, 7, 2]
+}
