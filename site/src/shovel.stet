@@ -20,6 +20,12 @@ const shovelfuls_per_second: F32 = 9000
 pub fn heap(center: Vec2, seconds: F32, edit ground: Snow, edit dice: Dice) {
   claim ground.fallen == old ground.fallen
 
+  // Whatever the shovel raises a cell by counts as heaped, so none of its work is left undrawn.
+  claim every id, cell in ground.cells {
+    was = (old ground.cells)[id]
+    cell.units() - was.units() <= cell.heaped - was.heaped
+  }
+
   for _ in 0..(seconds * shovelfuls_per_second).to_int_clamped() {
     from = center + direction(dice.roll() * F32(tau)) * dice.between(bump_radius + 1.5, reach)
     spread = dice.roll().sqrt()

@@ -38,6 +38,10 @@ pub type World {
   claim every method {
     rules.minds_have_causes(old @crowd.children, @crowd.children)
   }
+  claim every method { @snow.fallen >= old @snow.fallen }
+  claim every method except [heap_snow] { @snow.heaped == old @snow.heaped }
+  // The picture only redraws the snow when the revision changes.
+  claim every pub method { identical(@snow, old @snow) or @revision > old @revision }
 
 // The day begins with some children already at the top, and others on their way up.
 pub fn World.new(seed: u32) -> World {

@@ -148,6 +148,8 @@ test "the stand stays on the snow, wherever it's dropped" (x: i16, y: i16) {
 test "a meddling viewer can't strand a child or lose any snow, and the next day begins" {
   set_time_limit(10m)
   var world = World.new(6), dice = Dice.new(7)
+  for at in shovel.ringed(crossings[2]) { world.heap_snow(at, 1) }
+
   for _ in 0..300 {
     at = vec2(dice.between(-20, 340), dice.between(-20, 220))
     match dice.below(8) {
@@ -164,6 +166,7 @@ test "a meddling viewer can't strand a child or lose any snow, and the next day 
   run_for(edit world, 49)
   expect world.crowd.children.is_empty()
   expect world.snow.cells.sum(cell => cell.units()) == world.snow.fallen > 72 * snow.cell_count
+  expect shovel.percent_felt_as_drawn(world.snow) >= 95
 
   rides = world.history.rides()
   run_for(edit world, 70)
