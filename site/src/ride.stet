@@ -39,6 +39,8 @@ pub fn Ride.slide(
   edit ground: Snow,
   edit dice: Dice,
 ) -> Outcome {
+  claim snow.only_polished(old ground, ground)
+
   if @seconds == 0 {
     body.velocity = direction(1.57 + dice.between(-0.9, 0.9)) * 5.5
   }
@@ -104,6 +106,8 @@ fn friction_of(cell: Cell) -> F32 {
 
 // The runners press the loose snow down and plow some of it aside, and polish what's left.
 fn carve(body: Body, edit ground: Snow, edit dice: Dice) {
+  claim snow.only_polished(old ground, ground)
+
   if not dice.chance(body.velocity.length() * tick_seconds * 1.6) { return }
   tail = body.at - body.heading * 1.2
   under = hill.cell_at(tail + dice.offset(0.6))

@@ -47,6 +47,14 @@ spec fn differs_only_at(before: Snow, after: Snow, first: CellId, second: CellId
   }
 }
 
+// No cell has lost any polish, or gained any tread.
+pub spec fn only_polished(before: Snow, after: Snow) -> Bool {
+  every at in 0..cell_count {
+    after.cells[at].polish >= before.cells[at].polish
+      and after.cells[at].tread <= before.cells[at].tread
+  }
+}
+
 // One unit falls from the sky. This is the only way that snow is added.
 pub fn Snow.fall(edit self, at: CellId) {
   claim @fallen == old @fallen + 1 and @heaped == old @heaped

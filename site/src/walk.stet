@@ -9,6 +9,10 @@ import ./surface
 
 // Walks for one tick, in a direction whose length is the share of full speed to go at.
 pub fn stride(edit body: Body, way: Vec2, number: Size, edit ground: Snow) {
+  // Boots only ever do the opposite of what runners do, and they move no snow.
+  claim snow.only_polished(ground, old ground)
+  claim every id, cell in ground.cells { cell.units() == (old ground.cells)[id].units() }
+
   under = ground.cells[hill.cell_at(body.at)]
   footing = mix(0.72, 1, surface.roughness(under)) - surface.slickness(under) * 0.2
   speed = (6.4 + random(number) * 1.6) * footing * (1 + min(way.y, 0) * 0.15)

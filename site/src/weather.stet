@@ -36,6 +36,7 @@ pub fn Weather.send_flurry(edit self, at: Vec2) {
 
 pub fn Weather.step(edit self, tick: Size, edit ground: Snow, edit dice: Dice) {
   claim ground.fallen >= old ground.fallen and ground.heaped == old ground.heaped
+  claim has_weathered(old ground, ground)
 
   for edit flurry in @flurries {
     flurry.at += wind * tick_seconds
@@ -56,14 +57,29 @@ pub fn Weather.step(edit self, tick: Size, edit ground: Snow, edit dice: Dice) {
   for column in 0..columns { age(tick % snow.rows * columns + column, edit ground) }
 }
 
+// The weather makes no groove or stairway. It moves no snow that's lying, so each bump stays put.
+spec fn has_weathered(before: Snow, after: Snow) -> Bool {
+  every at in 0..cell_count {
+    (was, now) = (before.cells[at], after.cells[at])
+    now.units() >= was.units()
+      and now.heaped == was.heaped
+      and now.polish <= was.polish
+      and now.tread <= was.tread
+  }
+}
+
 // New snow hides the finish under it, and blurs it a little for good.
 fn land(cell: CellId, edit ground: Snow) {
+  claim has_weathered(old ground, ground)
+
   ground.fall(cell)
   ground.fade(cell, 45)
 }
 
 // The wind dulls whatever isn't being used, and deep snow settles under its own weight.
 fn age(cell: CellId, edit ground: Snow) {
+  claim has_weathered(old ground, ground)
+
   ground.fade(cell, 40)
   ground.pack(cell, max(ground.cells[cell].loose - deepest_powder, 0).ceil_div(2))
 }
