@@ -6,12 +6,16 @@ pub fn run_for(edit world: World, seconds: F32) {
   for _ in 0..day.ticks(seconds) { world.step() }
 }
 
-// The cells of the hill's face, without the top and the meadow, where everyone mills about.
+// The hill's face is without the top and the meadow, where everyone mills about.
+fn is_on_face(cell: snow.CellId) -> Bool {
+  at = hill.center_of(cell)
+  hill.brow(at.x) + 5 < at.y < hill.foot - 25
+}
+
 fn face_cells(world: World) -> List<snow.Cell> {
   var found = List<snow.Cell>()
   for id, cell in world.snow.cells {
-    at = hill.center_of(id)
-    if hill.brow(at.x) + 5 < at.y < hill.foot - 25 { found.push(cell) }
+    if is_on_face(id) { found.push(cell) }
   }
 
   found
@@ -45,35 +49,80 @@ fn mean_nerve(world: World, bowl: hill.BowlId) -> Int {
   there.sum(child => child.mind.nerve) / there.size
 }
 
-test "children leave in the order that they joined the line, and never into someone's back" {
-  set_time_limit(2m)
-  var world = World.new(2), departures = 0
-  for _ in 0..day.ticks(12) {
-    before = world.crowd.children.filter(child => child.activity is :queueing(_))
-    world.step()
-    for child in world.crowd.children {
-      :riding(ride) = child.activity else continue
-      if ride.seconds > 0 { continue }
-      line = before.filter(other => other.mind.choice == ride.run)
-      expect line.min_by(other => waiting_since(other))?.number == child.number
-      expect child.mind.beliefs[ride.run].fright <= child.mind.nerve
-
-      // This patch is measured from the rider, and not by the rule that the start goes by.
-      for other in world.crowd.children {
-        gap = other.body.at - child.body.at
-        expect other.number == child.number or not (gap.x.abs() < 2.5 and 0 <= gap.y < 5)
-      }
-
-      departures += 1
+// The number of whoever has waited longest in each line.
+fn heads_of_lines(world: World) -> List<Size?> {
+  var heads = List<(Size, Size)?>.filled(run_count, none)
+  for child in world.crowd.children {
+    if child.activity is :queueing(since) and child.mind.choice is some(run) {
+      if heads[run] is some((earliest, _)) and earliest <= since { continue }
+      heads[run] = (since, child.number)
     }
   }
 
-  expect departures > 60
+  heads.map(head => head?.1)
 }
 
-fn waiting_since(child: Child) -> Size {
-  :queueing(since) = child.activity else panic("this child isn't in a line")
-  since
+// Someone else who is in a patch that reaches so far across and down from a place. This is measured
+// afresh, and not by the rule that the starts go by.
+fn anyone_ahead(world: World, number: Size, from: Vec2, reach: Vec2) -> read Child? {
+  world.crowd.children.first_where(other => {
+    gap = other.body.at - from
+    other.number != number and gap.x.abs() < reach.x and 0 <= gap.y < reach.y
+  })
+}
+
+// What has happened at a start. A wait is a tick in which someone was ready and didn't go.
+data Traffic { departures: Int = 0, waits: Int = 0, waits_for_sippers: Int = 0 }
+
+// Runs the world, and checks at each tick who goes and who waits.
+fn watch_starts(edit world: World, seconds: F32) -> List<Traffic> {
+  var traffic = List.filled(run_count, Traffic {})
+  for _ in 0..day.ticks(seconds) {
+    heads = heads_of_lines(world)
+    world.step()
+    for child in world.crowd.children {
+      if child.activity is :riding(ride) and ride.seconds == 0 {
+        expect heads[ride.run] == child.number
+        expect child.mind.beliefs[ride.run].fright <= child.mind.nerve
+        expect anyone_ahead(world, child.number, child.body.at, vec2(2.5, 5)) is none
+        traffic[ride.run].departures += 1
+      }
+
+      // Nobody waits for nothing.
+      run = child.mind.choice else continue
+      if heads[run] == child.number and child.is_ready_for(run) {
+        blocker = anyone_ahead(world, child.number, runs.start(run) - vec2(0, 0.5), vec2(3.5, 6.5))
+        expect blocker is not none
+        traffic[run].waits += 1
+        if blocker?.activity is some(:sipping(..)) { traffic[run].waits_for_sippers += 1 }
+      }
+    }
+  }
+
+  traffic
+}
+
+test "children leave in the order that they joined the line, and never into someone's back" {
+  set_time_limit(2m)
+  var world = World.new(2)
+  expect watch_starts(edit world, 12).sum(start => start.departures) > 60
+}
+
+test "with the stand or a bump at a start, its line waits for whoever is there, and still moves" {
+  set_time_limit(5m)
+  var world = World.new(2)
+  (cocoa, on_bump, above_bump) = (2, 7, 12)
+  world.move_stand(runs.start(cocoa) - vec2(0, each(F32(0), 5)))
+  world.heap_snow(runs.start(on_bump), 3)
+  world.heap_snow(runs.start(above_bump) + vec2(0, 5), 3)
+
+  traffic = watch_starts(edit world, 345)
+  for run in [cocoa, on_bump, above_bump] {
+    expect traffic[run].departures > 100 and traffic[run].waits > 500
+  }
+
+  expect traffic[cocoa].waits_for_sippers > 100
+  expect world.crowd.children.is_empty()
 }
 
 test "children learn about runs that they've never ridden" {
@@ -207,4 +256,70 @@ test "sleds jump and spill at bumps on the crossings, and what's heaped wears as
   }
 
   expect crossings.all(at => world.snow.cells[hill.cell_at(at)].heaped > 60)
+}
+
+// The cells of the hill's face where one hill has a track and another has none.
+fn only_on(hill_snow: Snow, other: Snow, finish: fn(snow.Cell) -> Int) -> List<Bool> {
+  List.filled_by(snow.cell_count, id => {
+    is_on_face(id) and finish(hill_snow.cells[id]) > 500 and finish(other.cells[id]) <= 500
+  })
+}
+
+// The grooves and stairways that set one hill apart from another. The slope leads any crowd much
+// the same way, so the tracks that two hills share say nothing of what's inherited.
+data Signature { grooves: List<Bool>, stairways: List<Bool> }
+
+fn signatures(hills: [World]) -> List<Signature> {
+  List.filled_by(2, k => Signature {
+    grooves: only_on(hills[k].snow, hills[1 - k].snow, cell => cell.polish),
+    stairways: only_on(hills[k].snow, hills[1 - k].snow, cell => cell.tread),
+  })
+}
+
+// The time that children spend on their own hill's tracks, as a percentage of the time that they
+// spend where the other hill's would be. It's about 100 if nothing is inherited.
+data Loyalty { riding: Int, climbing: Int }
+
+fn loyalty(take hills: List<World>, marks: [Signature], seconds: F32) -> Loyalty {
+  var riding = [0, 0], climbing = [0, 0]
+  for own, edit world in hills {
+    for _ in 0..day.ticks(seconds) {
+      world.step()
+      for child in world.crowd.children {
+        cell = hill.cell_at(child.body.at)
+        for whose, signature in marks {
+          side = if whose == own { 0 } else { 1 }
+          if child.is_riding() and signature.grooves[cell] { riding[side] += 1 }
+          if child.activity is :climbing and signature.stairways[cell] { climbing[side] += 1 }
+        }
+      }
+    }
+  }
+
+  Loyalty { riding: riding[0] * 100 / riding[1], climbing: climbing[0] * 100 / climbing[1] }
+}
+
+fn with_snow(world: World, ground: Snow) -> World {
+  World { ..world, snow: ground, paths: Paths.new(ground, first_stand) }
+}
+
+test "children follow the grooves and stairways of others, at dusk and after a night's snow" {
+  set_time_limit(10m)
+  var hills = [u32(1), 2].map(seed => World.new(seed))
+  for edit world in hills { run_for(edit world, 250) }
+  marks = signatures(hills)
+
+  // The very same newcomers are put on each hill, so only the snow can tell them where to go.
+  newcomers = World.new(9)
+  at_dusk = loyalty(hills.map(world => with_snow(newcomers, world.snow)), marks, 30)
+  expect at_dusk.riding > 300 and at_dusk.climbing > 200
+
+  for edit world in hills { run_for(edit world, 100) }
+  expect hills.all(world => day.clock(world.tick) == "8:00" and world.crowd.gone_home > 2000)
+  next_day = loyalty(hills, marks, 90)
+  expect next_day.riding > 135 and next_day.climbing > 200
+
+  // Hills that forgot everything overnight wouldn't pass.
+  forgotten = loyalty(hills.map(world => with_snow(world, Snow.new(7, 72))), marks, 90)
+  expect forgotten.riding < 120 and forgotten.climbing < 120
 }
