@@ -140,7 +140,7 @@ test "runners leave twin lines, boots leave prints, and a walker's sled trails b
 test "the heading tells the time and counts the children, and a pause stops the clock" {
   set_time_limit(16m)
   var view = Viewing.open()
-  view.play(25, pace: :fast)
+  view.play(25, pace: :fast, draws: false)
   (crowd, rides) = (view.world().crowd, view.world().history.rides())
   expect view.tab.texts(css(".clock")) == ["Day 1, 9:30"] and rides > 50
   expect view.tab.texts(css(".tally dd")) == ["{crowd.children.size}", "{crowd.arrived}", "{rides}"]
@@ -191,7 +191,7 @@ test "a flurry has a cloud, falling flakes and a shadow, and the pointer has a r
 test "zooming in enlarges the picture about its middle" {
   set_time_limit(16m)
   var view = Viewing.open()
-  view.play(1, pace: :paused)
+  view.play(1, pace: :paused, draws: false)
   (pine, middle) = (scenery.lone_pines[4], vec2(160, 100))
   enlarged = middle + (pine.at - vec2(1, pine.height * 0.14) - middle) * 2
   view.tab.click("Zoom in")
@@ -203,7 +203,7 @@ test "zooming in enlarges the picture about its middle" {
 test "holding a tool down uses it, but the first finger of a pinch doesn't" {
   set_time_limit(16m)
   var view = Viewing.open()
-  view.play(1, pace: :paused)
+  view.play(1, pace: :paused, draws: false)
   view.tab.click("Cocoa")
   view.tab.finger_down(css("canvas"), 860.0, 448.0)
   wait(100ms)
@@ -223,7 +223,7 @@ test "holding a tool down uses it, but the first finger of a pinch doesn't" {
 test "picking a child shows their card, and the camera closes in on them" {
   set_time_limit(16m)
   var view = Viewing.open()
-  view.play(20, pace: :fast)
+  view.play(20, pace: :fast, draws: false)
   children = view.world().crowd.children
   picked = copy children.first_where(child => {
     child.is_riding()

@@ -95,8 +95,10 @@ fn count_changed(before: [TestColor], after: [TestColor]) -> Int {
 test "bumps on the grooves are plain at once, and still are at dusk and at night" {
   set_time_limit(40m)
   var view = Viewing.open()
-  view.play_until("13:00")
-  for at in crossings { view.hold(:bump, at, 30) }
+  view.play_until("13:00", draws: false)
+  for at in crossings { view.hold(:bump, at, 30, draws: false) }
+
+  view.play(1, pace: :paused)
   expect_mounds(view, crossings)
 
   for time in ["13:30", "17:30", "2:40"] {
@@ -119,7 +121,7 @@ test "a bump on bare snow is plain, and casts a shadow beyond its foot" {
 test "a bump that's built at dusk stands out from the gold groove" {
   set_time_limit(30m)
   var view = Viewing.open()
-  view.play_until("17:30")
+  view.play_until("17:30", draws: false)
   view.hold(:bump, crossings[0], 30)
   expect_mounds(view, [crossings[0]])
 }
@@ -172,12 +174,14 @@ test "a bump of any size is plain on any surface, at every hour from then on" {
   set_time_limit(40m)
   var view = Viewing.open(), dice = Dice.new(1), built = List<Vec2>()
   for time in ["11:00", "16:20", "18:10", "2:40"] {
-    view.play_until(time)
+    view.play_until(time, draws: false)
     for surface in Surface.all {
       at = draw_place(view.world(), surface, built, edit dice)
-      view.hold(:bump, at, if built.size % 2 == 0 { 1 } else { 15 })
+      view.hold(:bump, at, if built.size % 2 == 0 { 1 } else { 15 }, draws: false)
       built.push(at)
     }
+
+    view.play(1, pace: :paused)
 
     // The crowd on a stairway can be too thick to measure through, but it has gone by night.
     open = open_whiteness(view)
@@ -206,7 +210,7 @@ test "no groove, crossing or stairway of an untouched hill looks like a mound" {
 test "a deep drift from many flurries has no mound's shading, and a bump on top of it does" {
   set_time_limit(25m)
   var view = Viewing.open()
-  view.hold(:flurry, vec2(200, 178), 120, pace: :fast)
+  view.hold(:flurry, vec2(200, 178), 120, pace: :fast, draws: false)
   view.play(20, pace: :fast)
   (top, cells) = (vec2(205, 179), view.world().snow.cells)
   expect cells[hill.cell_at(top)].units() > 500

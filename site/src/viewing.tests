@@ -31,11 +31,12 @@ pub fn Viewing.world(self) -> read World { @twin.world }
 // A key, unlike a click, leaves the pointer where it is.
 fn Viewing.choose(self, pace: Pace) { @tab.press("{5 + Int(pace)}") }
 
-// Lets some tenths of a second pass, and draws only the last of them.
-pub fn Viewing.play(edit self, tenths: Int, pace: Pace = :normal) {
+// Lets some tenths of a second pass, and draws only the last of them. A frame takes the software
+// GPU several seconds, so pass `draws: false`, here and below, if nothing will look at it.
+pub fn Viewing.play(edit self, tenths: Int, pace: Pace = :normal, draws: Bool = true) {
   @choose(pace)
   wait(100ms * (tenths - 1))
-  @tab.set_gpu_drawing(true)
+  @tab.set_gpu_drawing(draws)
   wait(100ms)
   @tab.set_gpu_drawing(false)
   for _ in 0..tenths {
@@ -54,7 +55,14 @@ pub fn Viewing.use(edit self, tool: Tool, at: Vec2) {
 
 // Holds a tool down at a place for some tenths of a second. Then it moves the pointer's ring out of
 // the way, pauses and draws.
-pub fn Viewing.hold(edit self, tool: Tool, at: Vec2, tenths: Int, pace: Pace = :paused) {
+pub fn Viewing.hold(
+  edit self,
+  tool: Tool,
+  at: Vec2,
+  tenths: Int,
+  pace: Pace = :paused,
+  draws: Bool = true,
+) {
   @choose(pace)
   @tab.click(tool.label)
   @point_at(at)
@@ -70,7 +78,7 @@ pub fn Viewing.hold(edit self, tool: Tool, at: Vec2, tenths: Int, pace: Pace = :
   }
 
   @twin.press(tool, at)
-  @play(1, pace: :paused)
+  @play(1, pace: :paused, draws: draws)
 }
 
 pub fn Viewing.point_at(self, at: Vec2) {
@@ -78,14 +86,14 @@ pub fn Viewing.point_at(self, at: Vec2) {
 }
 
 // Hurries on to a time on the clock, and pauses there.
-pub fn Viewing.play_until(edit self, time: Str) {
+pub fn Viewing.play_until(edit self, time: Str, draws: Bool = true) {
   @choose(:fast)
   while day.clock(@world().tick) != time {
     @twin.pass(0.1 * Pace.fast.speed, _ => {})
     wait(100ms)
   }
 
-  @play(1, pace: :paused)
+  @play(1, pace: :paused, draws: draws)
 
   // The twin is still in step.
   expect @tab.texts(css(".tally dd"))[2] == @world().history.rides().with_commas()
