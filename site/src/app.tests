@@ -2,6 +2,9 @@ import shading { Vec2, direction, fract, vec2 }
 import test_tabs { css, open_tab, wait }
 import ./child { Body }
 import ./day
+import ./draw/kid { Kid }
+import ./draw/light { Light }
+import ./draw/sky { stars }
 import ./hill
 import ./mind
 import ./portrait
@@ -45,7 +48,46 @@ test "a white hill stands under a blue sky, with its pines, their shadows and th
   expect mug.r > mug.g + 100
 }
 
-test "grooves are blue and paths are dull by day, and at dusk the grooves shine gold" {
+// Reaching these hours is slow, so the next three look at the frames of the test below them.
+fn expect_spray(view: Viewing) {
+  fast = view.world().crowd.children.filter(child => {
+    child.activity is :riding(ride)
+      and not ride.is_airborne()
+      and child.body.velocity.length() > 16
+      and is_unhidden(child.body.at, view.world(), except: child.number)
+  })
+
+  bodies = spread(fast, 12).map(child => child.body)
+  behind = view.mean_brightness(bodies.map(body => body.at - body.heading * 2.8))
+  ahead = view.mean_brightness(bodies.map(body => body.at + body.heading * 2.8))
+  expect behind > ahead + 10
+}
+
+fn expect_lanterns(view: Viewing) {
+  walkers = view.world().crowd.children.filter(child => {
+    child.activity is :climbing
+      and 30 < child.body.at.x < 290
+      and is_unhidden(child.body.at, view.world(), except: child.number)
+  })
+
+  for has_lantern in [true, false] {
+    hands = spread(walkers.filter(child => Kid.of(child).has_lantern() == has_lantern), 5)
+      .map(child => view.twin.place_of(child) + vec2(0.75, -0.8))
+    expect (view.mean_brightness(hands) > 200) == has_lantern
+  }
+}
+
+fn expect_moon_and_stars(view: Viewing) {
+  world = view.world()
+  light = Light.new(world.hour(), F32(world.tick) * day.tick_seconds)
+  expect brightness(view.color_at(light.moon + vec2(-2.6, 1)))
+    > brightness(view.color_at(light.moon + vec2(1.6, -0.7))) + 60
+
+  found = spread(stars(light), 5)
+  expect view.mean_brightness(found) > view.mean_brightness(found.map(at => at + vec2(1, 0))) + 40
+}
+
+test "grooves are blue and paths are dull by day, and at dusk the grooves, lights and stars shine" {
   set_time_limit(25m)
   var view = Viewing.open()
   view.play(240, pace: :fast)
@@ -56,6 +98,8 @@ test "grooves are blue and paths are dull by day, and at dusk the grooves shine 
   for at in places_where(view.world(), cell => surface.roughness(cell) > 0.8) {
     expect brightness(view.color_at(at)) < 222 and view.color_at(at).b < view.color_at(at).r + 40
   }
+
+  expect_spray(view)
 
   view.play(255, pace: :fast)
   for at in places_where(view.world(), cell => surface.slickness(cell) > 0.85) {
@@ -68,6 +112,9 @@ test "grooves are blue and paths are dull by day, and at dusk the grooves shine 
   lamp = scenery.lamps()[4]
   expect brightness(view.color_at(lamp - vec2(0, 6.9))) > 220
   expect view.color_at(lamp + vec2(-2, 0.5)).r > view.color_at(vec2(160, 120)).r + 40
+
+  expect_lanterns(view)
+  expect_moon_and_stars(view)
 }
 
 test "each child is drawn where they are, in a coat that shows their nerve, and so are the flags" {

@@ -107,13 +107,28 @@ test "bumps on the grooves are plain at once, and still are at dusk and at night
   }
 }
 
-test "a bump on bare snow is plain, and casts a shadow beyond its foot" {
+// Whether a line up the picture from a place leaves bright snow sharply for a dark fringe, and then
+// comes out on bright snow again.
+fn crosses_outline(view: Viewing, from: Vec2) -> Bool {
+  levels = List.filled_by(32, k => brightness(view.color_at(from - vec2(0, 2 + F32(k) / 4))))
+  for k in 2..levels.size - 6 {
+    if levels[k] + 15 < min(levels[k - 2], levels[k + 6]) { return true }
+  }
+
+  false
+}
+
+test "a bump on bare snow is plain, has an outline, and casts a shadow beyond its foot" {
   set_time_limit(25m)
   var view = Viewing.open()
   view.play_until("13:00")
   beyond = bare_snow + vec2(6.5, 4)
   before = brightness(view.color_at(beyond))
+  crest = [F32(-4), -2, 0].map(across => bare_snow + vec2(across, 0))
+  expect not crest.any(at => crosses_outline(view, at))
+
   view.hold(:bump, bare_snow, 30)
+  expect crest.all(at => crosses_outline(view, at))
   expect_mounds(view, [bare_snow])
   expect brightness(view.color_at(beyond)) + 50 < before
 }
