@@ -188,10 +188,6 @@ pub fn Crowd.serve(edit self, lines: Lines) {
   }
 
   for run in 0..run_count {
-    invariant every index, now in @children {
-      (old @children)[index].is_riding() or has_clear_start(now, @children)
-    }
-
     // Stepping onto this start doesn't block one that someone else has just stepped onto.
     prove every other in 0..run_count {
       runs.is_in_the_way(other, runs.start(run)) == (other == run)

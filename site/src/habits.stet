@@ -37,6 +37,11 @@ pub fn act(edit child: Child, around: Surroundings, edit ground: Snow, edit dice
   }
 
   claim nerve_has_cause(was, child)
+  claim child.number == was.number and child.sled == was.sled
+  claim if child.activity is :riding(ride) {
+    was.is_riding_on(ride.run) and child.mind.choice == was.mind.choice
+  }
+
   claim if child.activity is :queueing(_) { was.activity is :climbing | :queueing(_) }
   claim if child.is_gone() { was.activity is :leaving | :gone }
 

@@ -99,6 +99,7 @@ pub fn World.step(edit self) {
     arrivals.welcome(edit @crowd, at, @tick, edit @dice)
   }
 
+  // Everyone keeps their position in the crowd, until those who have gone are seen off.
   spec welcomed = @crowd.children
   prove every index, was in old @crowd.children { identical(welcomed[index], was) }
 
