@@ -16,39 +16,58 @@ Scroll or pinch to zoom. With the focus on the picture, the arrows, + and - move
 
     stet run     # serves it at http://127.0.0.1:8080, for a browser that has WebGPU
     stet prove   # proves the claims
-    stet test    # runs the tests, of which those that look at the picture take a few minutes
+    stet test    # runs the tests, of which those that look at the picture take about a quarter of an hour
+
+## An open question
+
+Should the cocoa stand or a bump close a start that it's put on? Today only a child blocks a start. So sleds ride over the bump or out through the stand, and its customers are waited for like anyone else. Closing the start would also need a way for its line to give up.
 
 ## The rules, and what's proved
+
+A claim about "any tick or tool" is on every method of `World`, including any that's added later. rules.stet has those that are about the children. No proof says that a call doesn't panic.
 
 **A child never chooses a run that they believe is beyond their nerve** (mind.stet). It's proved that:
 - At every moment, a child's chosen run looks no scarier to them than their nerve allows. So one who sees a bad ride on it backs out.
 - When they choose, they take the most appealing run that they dare, and they take none only if they dare none.
-- A spill or a bad scare lowers their nerve, and any other ride raises it, within 0 to 100.
+- All the way down, a rider is on the run that they chose.
+- A spill or a bad scare lowers their nerve, and any other ride raises it, as does cocoa, within 0 to 100. No tick or tool changes it in any other way.
+- No tick or tool changes what a child believes of a run, unless a ride on that run has just ended. Learning from a ride moves that one belief toward it, and no further.
 
-How scary a ride looks, who sees it, and how fun, the wait and the climb add up to appeal are only tested.
+How scary a ride looks, who sees it, that anyone does, and how fun, the wait and the climb add up to appeal are only tested.
 
 **A child waits while the start is visibly blocked** (crowd.stet). It's proved that:
 - A push-off succeeds exactly when the child is at the head of the line for their chosen run, and nobody is in the way. The ride is on that run, and they believe that it's within their nerve.
 - Arriving, moving and watching never begin a ride.
+- After any tick or tool, a child who has just begun a ride is on that run's start, and nobody else is in the way of it.
+- Someone who is on a start is in the way of that run, and of no other.
 
-What counts as in the way or as the head of the line, that lines are served in order, and that the flags agree, are only tested.
+How much more ground counts as in the way, what counts as the head of the line, and that the flags agree, are only tested. So it is that lines are served in order, and that nobody waits at a clear start. Those two are checked at each tick of whole days, with the stand and bumps at the starts.
 
 **Snow is pushed or packed in whole units without disappearing** (snow.stet). It's proved that:
 - The units on the hill always add up to those that have fallen, and no cell has fewer than none.
 - A push takes from one cell just what it gives to another, and packing keeps a cell's units.
-- Children and the shovel neither add nor remove any snow, and no tick lowers the total.
-- Polishing raises a cell's polish up to a limit, and roughening lowers it. That sleds do the one and boots the other is only tested.
+- Children and the shovel neither add nor remove any snow, and no tick or tool lowers the total.
+- Polishing raises a cell's polish up to a limit, and roughening lowers it.
+- A sliding sled never takes polish off a cell or adds boot prints, and a step never does the opposite. The weather adds neither, and takes no snow from any cell.
 
-**Every sled stays with exactly one child** (crowd.stet). It's proved that each child on the hill has the sled that they brought, that no two have the same one, and that those on the hill and those who have gone home add up to all who came. A sled has no place of its own, so even a spill can't leave one behind. That it's drawn on its child's rope is only tested.
+That sleds and boots do leave their marks, and where, is only tested.
+
+**Every sled stays with exactly one child** (crowd.stet). It's proved that each child on the hill has the sled that they brought, that no two have the same one, and that those on the hill and those who have gone home add up to all who came. No tick or tool changes a child's sled, or takes away a child who wasn't on their way home. A sled has no place of its own, so even a spill can't leave one behind. That it's drawn on its child's rope is only tested.
 
 **A bump that the viewer has built can be seen, and no other snow looks like one** (snow.stet, draw/mounds.stet). A bump stands as a mound of clean snow with an outline, a lit side and a shadow, on any surface and at any hour. It takes no polish or steps in the picture, though sleds still feel them. A pine or the stand fades while there's a bump behind it. Each cell counts the snow that was heaped there, and mounds are drawn from that count alone. A drift from flurries looks level however deep it is, though sleds feel its banks. It's proved that:
-- A new hill has no heaped snow, and no tick changes the total of it.
-- Each unit that's shoveled onto a cell counts as heaped there.
+- A new hill has no heaped snow, and no tick or other tool changes the total of it.
+- Each unit that's shoveled onto a cell counts as heaped there, so the shovel raises no cell by more than it counts.
+- No cell counts more heaped snow than it has. A push carries no more of it than the snow that it moves, and the weather carries none.
+- Any tick or tool that changes the snow raises the revision, which is what tells the picture to draw it afresh.
 - Building a bump neither adds snow to the hill nor takes any away.
 
-That the heaped snow stays where sleds feel the bump, and all of how it looks, are only tested. bumps.tests measures mounds in the picture on grooves, stairways, bare snow and a drift, from morning to the next dawn, and looks for false ones on an untouched hill. The outline has only been looked at. Children are drawn over a mound, so a thick crowd can cover part of one.
+That the heaped snow stays where sleds feel the bump is only tested, and for crowded bumps it's only nearly so. The shovel digs a trench, which can reach the ground, and a mound's shape takes no account of that. So a mound's edge can lie below the untouched snow, while it stands above the trench. Of the pairs of nearby cells where one has over 15 heaped units more than the other, tests ask that a sled feels at least 95% the same way round. They try a ringed bump, piles of bumps and a day of meddling.
 
-Nothing is proved about motion, routes or the picture. Tests play whole days, and check that grooves and stairways form and stay apart, that bold and careful children end up on different runs, and that everyone gets home even if the viewer meddles. Others open the page on a GPU, and look for the children, sleds, tracks, grooves, paths, flags, scenery and each tool's work where a second copy of the world says that they should be. Spray, lanterns and the night sky have only been looked at. Those tests run on a software GPU, so the frame rate on a real one hasn't been measured.
+All of how a bump looks is only tested. bumps.tests measures mounds in the picture on grooves, stairways, bare snow and a drift, from morning to the next dawn, and looks for false ones on an untouched hill. The outline is measured only on bare snow by day. Children are drawn over a mound, so a thick crowd can cover part of one.
+
+**Later children inherit the grooves and stairways** (world.tests). This is only tested. The slope leads any crowd much the same way, so the test takes two hills and looks just where their tracks differ. Newcomers at dusk spend over 3 times as long on their own hill's grooves as where the other's would be, and the next morning's children over 1.35 times. For stairways it's over twice, both times. On hills that are given new snow overnight, it's under 1.2.
+
+Nothing is proved about motion, routes or the picture. Tests play whole days, and check that grooves and stairways form and stay apart, that bold and careful children end up on different runs, and that everyone gets home even if the viewer meddles. Others open the page on a GPU, and look for the children, sleds, tracks, grooves, paths, flags, spray, lanterns, moon, stars, scenery and each tool's work where a second copy of the world says that they should be. The moon and stars are looked for at dusk, and the rest of the night is tested by running the sky's code on the CPU. The night's falling flakes have only been looked at. The picture tests run on a software GPU, so the frame rate on a real one hasn't been measured.
 
 Children don't collide with each other. Riders steer around the stand and the lone pines, but nothing guarantees that they miss.
 
