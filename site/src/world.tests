@@ -323,3 +323,26 @@ test "children follow the grooves and stairways of others, at dusk and after a n
   forgotten = loyalty(hills.map(world => with_snow(world, Snow.new(7, 72))), marks, 90)
   expect forgotten.riding < 120 and forgotten.climbing < 120
 }
+
+// Runs the world for a day, and returns the percentage of its rides in which a sled left the snow.
+fn percent_jumping(edit world: World) -> Int {
+  var jumps = Set<(Size, Size)>()
+  before = world.history.rides()
+  for _ in 0..day.ticks_per_day {
+    world.step()
+    for child in world.crowd.children {
+      if child.activity is :riding(ride) and ride.air_seconds > 0.1 {
+        jumps.add((child.number, child.rides))
+      }
+    }
+  }
+
+  jumps.size * 100 / (world.history.rides() - before)
+}
+
+test "on a hill where nothing is built, few sleds jump, even after a week" {
+  set_time_limit(10m)
+  var world = World.new(1)
+  percents = List.filled_by(7, _ => percent_jumping(edit world))
+  expect percents.filter(percent => percent > 25) == []
+}
