@@ -31,6 +31,19 @@ pub type Outcome = sliding | stopped | spilled
 
 pub fn Ride.is_airborne(self) -> Bool { @air > 0.25 }
 
+// A sled throws snow no more than this many units above the rut that it comes from.
+const tallest_bank = 6
+
+// Wherever the snow has risen, it's hardly higher than some place that has given snow up. So the
+// sides of a groove never grow into something that a sled would take for a bump.
+spec fn builds_no_bump(before: Snow, after: Snow) -> Bool {
+  every at, now in after.cells {
+    now.units() <= before.cells[at].units() or any from, rut in before.cells {
+      after.cells[from].units() < rut.units() and now.units() <= rut.units() + tallest_bank
+    }
+  }
+}
+
 // Moves the sled on by one tick.
 pub fn Ride.slide(
   edit self,
@@ -40,6 +53,7 @@ pub fn Ride.slide(
   edit dice: Dice,
 ) -> Outcome {
   claim snow.only_polished(old ground, ground)
+  claim builds_no_bump(old ground, ground)
 
   if @seconds == 0 {
     body.velocity = direction(1.57 + dice.between(-0.9, 0.9)) * 5.5
@@ -107,6 +121,7 @@ fn friction_of(cell: Cell) -> F32 {
 // The runners press the loose snow down and plow some of it aside, and polish what's left.
 fn carve(body: Body, edit ground: Snow, edit dice: Dice) {
   claim snow.only_polished(old ground, ground)
+  claim builds_no_bump(old ground, ground)
 
   if not dice.chance(body.velocity.length() * tick_seconds * 1.6) { return }
   tail = body.at - body.heading * 1.2

@@ -72,3 +72,17 @@ test "a rider swerves around something that's straight ahead" {
 
   expect nearest > 7
 }
+
+test "a month of snowy nights and busy days leaves no run with banks like a bump's" {
+  set_time_limit(5m)
+  var ground = Snow.new(12, 60)
+  run = each(0, 7, 12, 19)
+  for night in 0..30 {
+    for seed in 0..100 { _ = ride_down(run, edit ground, u32(night * 100 + seed)) }
+    for cell in 0..snow.cell_count * 6 { ground.fall(cell % snow.cell_count) }
+  }
+
+  // One click of the shovel heaps about 45 units.
+  level = ground.fallen / snow.cell_count
+  expect (ground.cells.map(cell => cell.units() - level).max() else 0) < 25
+}
