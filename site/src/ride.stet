@@ -118,7 +118,8 @@ fn friction_of(cell: Cell) -> F32 {
     + surface.roughness(cell) * 0.1
 }
 
-// The runners press the loose snow down and plow some of it aside, and polish what's left.
+// The runners press the loose snow down and plow some of it aside, unless the bank there is too
+// high to throw it onto. Then they polish what's left.
 fn carve(body: Body, edit ground: Snow, edit dice: Dice) {
   claim snow.only_polished(old ground, ground)
   claim builds_no_bump(old ground, ground)
@@ -128,7 +129,11 @@ fn carve(body: Body, edit ground: Snow, edit dice: Dice) {
   under = hill.cell_at(tail + dice.offset(0.6))
   if ground.cells[under].loose > 0 {
     aside = body.heading.perpendicular() * (if dice.chance(0.5) { 1.6 } else { -1.6 })
-    ground.push(under, hill.cell_at(tail + aside), 1)
+    bank = hill.cell_at(tail + aside)
+    if ground.cells[bank].units() < ground.cells[under].units() + tallest_bank {
+      ground.push(under, bank, 1)
+    }
+
     ground.pack(under, 5)
   }
 
