@@ -229,7 +229,7 @@ pub const crossings: List<Vec2> = [
 
 test "sleds jump and spill at bumps on the crossings, and what's heaped wears as the snow does" {
   set_time_limit(15m)
-  var world = World.new(1), jumps = Set<Int>(), spills = Set<Int>()
+  var world = World.new(each(1, 2, 4)), jumps = Set<Int>(), spills = Set<Int>()
   run_for(edit world, 120)
   for at in crossings { world.heap_snow(at, 3) }
 
