@@ -1,5 +1,6 @@
 import ./mind { run_count }
 import ./runs
+import ./shovel
 
 data Finished { ride: Ride, end: Vec2, outcome: Outcome }
 
@@ -85,4 +86,24 @@ test "a month of snowy nights and busy days leaves no run with banks like a bump
   // One click of the shovel heaps about 45 units.
   level = ground.fallen / snow.cell_count
   expect (ground.cells.map(cell => cell.units() - level).max() else 0) < 25
+}
+
+test "however long sleds wear at a bump, no mound is drawn where the snow lies low" {
+  set_time_limit(5m)
+  var ground = Snow.new(12, 60), dice = Dice.new(1)
+  run = each(0, 7, 12, 19)
+  for below in [F32(15), 35] {
+    shovel.heap(runs.start(run) + vec2(0, below), each(F32(0.4), 3), edit ground, edit dice)
+  }
+
+  built = copy ground
+  for seed in 0..3000 { _ = ride_down(run, edit ground, u32(seed)) }
+
+  // A cell that counts toward a mound has risen by as much as its count has, less the 12 units of
+  // powder that were there to be plowed off.
+  for id, cell in ground.cells {
+    if cell.heaped <= 15 { continue }
+    was = built.cells[id]
+    expect cell.units() - was.units() + 12 >= cell.heaped - was.heaped
+  }
 }
