@@ -137,9 +137,13 @@ fn carve(body: Body, edit ground: Snow, edit dice: Dice) {
     ground.pack(under, 5)
   }
 
-  // A sled that goes over a bump takes a little of it along, so bumps wear away.
+  // A sled that goes over a bump takes a little of it along, so bumps wear away. That's pressed
+  // down where it lands, or the next sled would plow it off the cell that counts it as heaped.
   ahead = hill.cell_at(tail + body.heading * 4)
-  if ground.cells[under].units() > ground.cells[ahead].units() + 25 { ground.push(under, ahead, 1) }
+  if ground.cells[under].units() > ground.cells[ahead].units() + 25 {
+    ground.push(under, ahead, 1)
+    ground.pack(ahead, 1)
+  }
 
   // The first sleds make the most difference.
   ground.polish(under, 38 - ground.cells[under].polish / 40)
