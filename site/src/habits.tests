@@ -72,3 +72,17 @@ test "a child who dares no run stays put, and goes home without a ride" {
   act_until(edit child, [], now => now.is_gone() or now.activity is :climbing)
   expect child.is_gone() and child.rides == 0
 }
+
+test "a child who is still in line at dark goes home, though their turn hasn't come" {
+  var child = child_at(runs.place_in_line(7, 0), :queueing(0))
+  child.mind = Mind.new(50, run => Belief { fright: if run == 7 { 10 } else { 90 }, fun: 50 })
+  child.mind.choose(List.filled(run_count, 0))
+
+  var ground = Snow.new(12, 60), dice = Dice.new(1)
+  (routes, lines) = (Paths.new(ground, stand), Lines.of([child]))
+  for tick in day.ticks(290)..day.ticks(345) {
+    _ = act(edit child, Surroundings { paths: routes, lines, tick }, edit ground, edit dice)
+  }
+
+  expect child.is_gone()
+}
