@@ -65,6 +65,8 @@ pub spec fn Child.is_riding_on(self, run: RunId) -> Bool {
   @activity is :riding(ride) and ride.run == run
 }
 
+pub spec fn Child.is_seeking_ride(self) -> Bool { @activity is :climbing | :queueing(_) }
+
 pub fn Child.is_gone(self) -> Bool { @activity is :gone }
 
 // Whether the child is at the very front of the line for this run.

@@ -2,6 +2,7 @@
 // here hold whatever they do.
 import shading { Vec2 }
 import ./child { Body, Child, Sled, SledKind }
+import ./day
 import ./dice { Dice }
 import ./habits { Finish, Surroundings }
 import ./lines { Lines }
@@ -78,6 +79,10 @@ pub fn Crowd.act(
   claim carries_on(old @children, @children)
   claim ground.fallen == old ground.fallen and ground.heaped == old ground.heaped
   claim every index, now in @children { acts_fairly((old @children)[index], now) }
+  claim if day.is_home_time(around.tick) {
+    every child in @children { not child.is_seeking_ride() }
+  }
+
   claim every finish in result {
     any index, was in old @children {
       was.is_riding_on(finish.run) and not @children[index].is_riding()

@@ -29,6 +29,9 @@ pub fn hour(tick: Size) -> F32 {
   closing_hour + (seconds - open_seconds) / night_seconds * (opening_hour + 24 - closing_hour)
 }
 
+// From 18:30 until morning, even those who are on their way up turn back.
+pub fn is_home_time(tick: Size) -> Bool { hour(tick) > 18.5 }
+
 // The time as a clock shows it, to the last ten minutes.
 pub fn clock(tick: Size) -> Text {
   // The small addition stops rounding from showing an exact time as ten minutes earlier.
@@ -39,4 +42,6 @@ pub fn clock(tick: Size) -> Text {
 expect clock(0) == "9:00" and number(0) == 1
 expect clock(225 * ticks_per_second) == "16:30"
 expect clock(335 * ticks_per_second) == "2:30"
+expect not is_home_time(284 * ticks_per_second) and is_home_time(286 * ticks_per_second)
+expect is_home_time(349 * ticks_per_second) and not is_home_time(350 * ticks_per_second)
 expect clock(ticks_per_day) == "9:00" and number(ticks_per_day) == 2

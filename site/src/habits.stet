@@ -43,6 +43,7 @@ pub fn act(edit child: Child, around: Surroundings, edit ground: Snow, edit dice
   }
 
   claim if child.activity is :queueing(_) { was.activity is :climbing | :queueing(_) }
+  claim if day.is_home_time(around.tick) { not child.is_seeking_ride() }
   claim if child.is_gone() { was.activity is :leaving | :gone }
 
   match child.activity {
@@ -60,9 +61,6 @@ pub fn act(edit child: Child, around: Surroundings, edit ground: Snow, edit dice
   none
 }
 
-// After this hour, even those who are on their way up turn back.
-const called_home: F32 = 18.5
-
 // Nobody goes for cocoa if it would take more effort than this.
 const cocoa_range: F32 = 150
 
@@ -71,7 +69,7 @@ fn ponder(edit child: Child, until: Size, around: Surroundings, edit dice: Dice)
   walk.stand(edit child.body)
   if around.tick < until { return }
   child.mind.give_up()
-  if around.tick >= child.home_time or day.hour(around.tick) > called_home {
+  if around.tick >= child.home_time or day.is_home_time(around.tick) {
     child.activity = :leaving
   } else if child.is_cold and around.paths.to_cocoa.effort_from(child.body.at) < cocoa_range {
     child.activity = :fetching_cocoa
@@ -110,7 +108,7 @@ fn reconsider(edit child: Child, around: Surroundings, edit dice: Dice) -> RunId
 }
 
 fn climb(edit child: Child, around: Surroundings, edit ground: Snow, edit dice: Dice) {
-  if day.hour(around.tick) > called_home { child.mind.give_up() }
+  if day.is_home_time(around.tick) { child.mind.give_up() }
   run = reconsider(edit child, around, edit dice) else return
   back_of_line = runs.place_in_line(run, around.lines.length(run))
   way = if walk.is_on_top(child.body.at) {

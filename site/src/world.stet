@@ -91,6 +91,11 @@ pub fn World.step(edit self) {
   // Children and the weather can move a bump's snow about, but they never make or unmake any.
   claim @snow.cells.sum(cell => cell.heaped) == old @snow.cells.sum(cell => cell.heaped)
 
+  // Nobody is left climbing or waiting for a ride in the dark.
+  claim if day.is_home_time(@tick) {
+    every child in @crowd.children { not child.is_seeking_ride() }
+  }
+
   @tick += 1
   @revision += 1
   if @tick % ticks_between_routes == 0 { @paths.refresh(@snow) }
@@ -119,6 +124,10 @@ pub fn World.step(edit self) {
 
 fn World.move_children(edit self) {
   claim @crowd.children.size == old @crowd.children.size and @crowd.arrived == old @crowd.arrived
+  claim if day.is_home_time(@tick) {
+    every child in @crowd.children { not child.is_seeking_ride() }
+  }
+
   claim every index, was in old @crowd.children {
     now = @crowd.children[index]
     now.number == was.number
