@@ -8,7 +8,7 @@ import ./hill
 import ./mind { Belief, Mind, RunId }
 import ./runs
 
-// Nobody sets out for another ride after this hour.
+// Nobody sets out for another ride after this hour, unless cocoa has made them stay longer.
 const last_call: F32 = 18
 
 // How many children arrive in a second. There's a rush at opening time.

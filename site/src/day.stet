@@ -29,7 +29,7 @@ pub fn hour(tick: Size) -> F32 {
   closing_hour + (seconds - open_seconds) / night_seconds * (opening_hour + 24 - closing_hour)
 }
 
-// From 18:30 until morning, even those who are on their way up turn back.
+// From 18:30 until morning, even those who are on their way up or in line turn back.
 pub fn is_home_time(tick: Size) -> Bool { hour(tick) > 18.5 }
 
 // The time as a clock shows it, to the last ten minutes.

@@ -98,8 +98,10 @@ fn bothers(child: Child, around: Surroundings) -> List<Int> {
 }
 
 // Every few seconds, a child looks at the other runs again. Returns the run that they're sticking
-// with, or none if they've stopped to think because they changed their mind or lost their nerve.
+// with, or none if they've stopped to think because they changed their mind, lost their nerve or
+// were called home.
 fn reconsider(edit child: Child, around: Surroundings, edit dice: Dice) -> RunId? {
+  if day.is_home_time(around.tick) { child.mind.give_up() }
   before = child.mind.choice
   if dice.chance(tick_seconds / 5) { child.mind.choose(bothers(child, around)) }
   if before is not none and child.mind.choice == before { return before }
@@ -108,7 +110,6 @@ fn reconsider(edit child: Child, around: Surroundings, edit dice: Dice) -> RunId
 }
 
 fn climb(edit child: Child, around: Surroundings, edit ground: Snow, edit dice: Dice) {
-  if day.is_home_time(around.tick) { child.mind.give_up() }
   run = reconsider(edit child, around, edit dice) else return
   back_of_line = runs.place_in_line(run, around.lines.length(run))
   way = if walk.is_on_top(child.body.at) {
