@@ -107,3 +107,14 @@ test "however long sleds wear at a bump, no mound is drawn where the snow lies l
     expect cell.units() - was.units() + 12 >= cell.heaped - was.heaped
   }
 }
+
+test "boot prints don't spill a sled that's flying over them" {
+  var ground = Snow.new(0, 60), dice = Dice.new(1)
+  for cell in 0..snow.cell_count { ground.roughen(cell, 1000) }
+
+  for _ in 0..500 {
+    var body = Body { at: vec2(100, 120), velocity: vec2(0, 20) }
+    var ride = Ride { run: 7, altitude: 5, air: 3, seconds: 5 }
+    expect ride.slide(edit body, :toboggan, edit ground, edit dice) == :sliding
+  }
+}
