@@ -55,6 +55,9 @@ pub fn Ride.slide(
   claim snow.only_polished(old ground, ground)
   claim builds_no_bump(old ground, ground)
 
+  // A ride only ends on the snow.
+  claim result == :sliding or not @is_airborne()
+
   if @seconds == 0 {
     body.velocity = direction(1.57 + dice.between(-0.9, 0.9)) * 5.5
   }
