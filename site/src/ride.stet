@@ -75,6 +75,7 @@ pub fn Ride.slide(
   @top_speed = max(@top_speed, speed)
 
   jolt = @follow_surface(surface.depth_at(ground, body.at))
+  if @is_airborne() { return :sliding }
   if dice.chance(spill_risk(jolt, speed, ground.cells[hill.cell_at(body.at)])) { return :spilled }
   if speed < 1.2 or @seconds > longest_ride { :stopped } else { :sliding }
 }
