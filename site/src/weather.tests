@@ -33,3 +33,15 @@ test "the night's snow covers the whole hill, and the grooves are still there un
   expect ground.cells.all(cell => 4 <= cell.loose <= 12)
   expect ground.cells[30_000].polish > 400
 }
+
+// The most units that one flurry leaves on any cell.
+fn deepest_from(at: Vec2) -> Int {
+  var weather = Weather(), ground = Snow.new(0, 0)
+  weather.send_flurry(at)
+  run(edit weather, 0, 8, edit ground)
+  ground.cells.map(cell => cell.units()).max() else 0
+}
+
+test "a flurry over the corner of the meadow builds no tower there" {
+  expect 15 < deepest_from(vec2(310, 195)) < 45
+}
