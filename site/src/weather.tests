@@ -45,3 +45,11 @@ fn deepest_from(at: Vec2) -> Int {
 test "a flurry over the corner of the meadow builds no tower there" {
   expect 15 < deepest_from(vec2(310, 195)) < 45
 }
+
+test "wherever a flurry is sent, it leaves less snow on each cell than a click of the shovel" (
+  across: u8,
+  down: u8,
+) {
+  at = vec2(F32(across) / 255 * hill.width, F32(down) / 255 * hill.height)
+  expect deepest_from(at) < 45
+}
