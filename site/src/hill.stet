@@ -56,6 +56,8 @@ pub fn confine(at: Vec2) -> Vec2 {
   vec2(x, min(max(at.y, skyline(x) + 1), height - 1))
 }
 
+pub fn has_cell_at(at: Vec2) -> Bool { 0 <= at.x < width and 0 <= at.y < height }
+
 // The cell of snow that's nearest to a place.
 pub fn cell_at(at: Vec2) -> CellId {
   at.y.to_int_clamped(0, rows - 1) * columns + at.x.to_int_clamped(0, columns - 1)

@@ -43,7 +43,9 @@ pub fn Weather.step(edit self, tick: Size, edit ground: Snow, edit dice: Dice) {
     flurry.age += tick_seconds
     for _ in 0..(flurry.strength() * 90).to_int_clamped() {
       offset = direction(dice.roll() * F32(tau)) * (dice.roll().pow(0.62) * flurry_radius)
-      land(hill.cell_at(flurry.at + offset), edit ground)
+      if hill.has_cell_at(flurry.at + offset) {
+        land(hill.cell_at(flurry.at + offset), edit ground)
+      }
     }
   }
 
