@@ -125,6 +125,26 @@ test "with the stand or a bump at a start, its line waits for whoever is there, 
   expect world.crowd.children.is_empty()
 }
 
+// The number of rides that begin on a run in so many seconds.
+fn departures(edit world: World, run: mind.RunId, seconds: F32) -> Int {
+  watch_starts(edit world, seconds)[run].departures
+}
+
+test "nobody pushes off while the cocoa stand is on their start, and they do once it's moved" {
+  set_time_limit(5m)
+  var world = World.new(1)
+  expect departures(edit world, 7, 20) > 5
+
+  world.move_stand(runs.start(7) + vec2(0, each(F32(0), 2, 9)))
+  expect departures(edit world, 7, 60) == 0
+
+  // Those who dare another run have gone to it.
+  expect Lines.of(world.crowd.children).length(7) < 5
+
+  world.move_stand(first_stand)
+  expect departures(edit world, 7, 60) > 5
+}
+
 test "children learn about runs that they've never ridden" {
   set_time_limit(2m)
   var world = World.new(3)
