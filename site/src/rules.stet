@@ -1,4 +1,5 @@
 // What may become of the children in one tick. These are only for claims, and never run.
+import shading { Vec2 }
 import ./child { Child }
 import ./mind { RunId, run_count }
 import ./runs
@@ -52,10 +53,10 @@ pub spec fn has_clear_start(rider: Child, crowd: [Child]) -> Bool {
 }
 
 // Whoever is riding either has a clear start, or was on the same run already.
-pub spec fn starts_are_clear(before: [Child], after: [Child]) -> Bool {
+pub spec fn starts_are_clear(before: [Child], after: [Child], stand: Vec2) -> Bool {
   every now in after {
     if now.activity is :riding(ride) {
-      has_clear_start(now, after)
+      (has_clear_start(now, after) and not runs.is_under_stand(ride.run, stand))
         or any was in before { was.number == now.number and was.is_riding_on(ride.run) }
     }
   }

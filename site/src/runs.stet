@@ -33,6 +33,13 @@ pub fn is_in_the_way(run: RunId, at: Vec2) -> Bool {
   offset.x.abs() <= 3 and -0.4 <= offset.y <= 5.5
 }
 
+// Whether any of that patch is under the cocoa stand, whose floor is 10 wide and reaches 6 back
+// from its place.
+pub fn is_under_stand(run: RunId, stand: Vec2) -> Bool {
+  offset = stand - start(run)
+  offset.x.abs() <= 8 and -0.4 <= offset.y <= 11.5
+}
+
 // The build works this out, since the prover can't follow the hill's curves.
 const starts_are_apart: Bool = List.filled_by(run_count, run => run).all(run => {
   List

@@ -31,7 +31,9 @@ pub type World {
   dice: Dice,
 }
   // These hold of each tick and each of the viewer's tools, and of any that's added later.
-  claim every method { rules.starts_are_clear(old @crowd.children, @crowd.children) }
+  claim every method {
+    rules.starts_are_clear(old @crowd.children, @crowd.children, @paths.stand)
+  }
   claim every method {
     rules.sleds_stay(old @crowd.children, @crowd.children, old @crowd.arrived)
   }

@@ -71,6 +71,12 @@ fn anyone_ahead(world: World, number: Size, from: Vec2, reach: Vec2) -> read Chi
   })
 }
 
+// Whether the stand's floor covers any of a patch like that one. This is measured afresh too.
+fn stand_ahead(world: World, from: Vec2, reach: Vec2) -> Bool {
+  gap = world.stand() - from
+  gap.x.abs() < reach.x + 5 and 0 <= gap.y < reach.y + 6
+}
+
 // What has happened at a start. A wait is a tick in which someone was ready and didn't go.
 data Traffic { departures: Int = 0, waits: Int = 0, waits_for_sippers: Int = 0 }
 
@@ -85,14 +91,16 @@ fn watch_starts(edit world: World, seconds: F32) -> List<Traffic> {
         expect heads[ride.run] == child.number
         expect child.mind.beliefs[ride.run].fright <= child.mind.nerve
         expect anyone_ahead(world, child.number, child.body.at, vec2(2.5, 5)) is none
+        expect not stand_ahead(world, child.body.at, vec2(2.5, 5))
         traffic[ride.run].departures += 1
       }
 
       // Nobody waits for nothing.
       run = child.mind.choice else continue
       if heads[run] == child.number and child.is_ready_for(run) {
-        blocker = anyone_ahead(world, child.number, runs.start(run) - vec2(0, 0.5), vec2(3.5, 6.5))
-        expect blocker is not none
+        (from, reach) = (runs.start(run) - vec2(0, 0.5), vec2(3.5, 6.5))
+        blocker = anyone_ahead(world, child.number, from, reach)
+        expect blocker is not none or stand_ahead(world, from, reach)
         traffic[run].waits += 1
         if blocker?.activity is some(:sipping(..)) { traffic[run].waits_for_sippers += 1 }
       }
@@ -143,6 +151,15 @@ test "nobody pushes off while the cocoa stand is on their start, and they do onc
 
   world.move_stand(first_stand)
   expect departures(edit world, 7, 60) > 5
+}
+
+test "wherever the stand is put along the starts, nobody pushes off into it or waits for nothing" {
+  set_time_limit(5m)
+  var world = World.new(3), dice = Dice.new(each(1, 2, 3))
+  for _ in 0..60 {
+    world.move_stand(runs.start(dice.below(run_count)) + vec2(0, 5) + dice.offset(11))
+    expect watch_starts(edit world, 3).sum(start => start.departures) > 0
+  }
 }
 
 test "children learn about runs that they've never ridden" {
