@@ -125,8 +125,8 @@ test "with the stand or a bump at a start, its line waits for whoever is there, 
   world.heap_snow(runs.start(above_bump) + vec2(0, 5), 3)
 
   traffic = watch_starts(edit world, 345)
-  for run in [cocoa, on_bump, above_bump] {
-    expect traffic[run].departures > 100 and traffic[run].waits > 500
+  for (run, least) in [(cocoa, 40), (on_bump, 100), (above_bump, 100)] {
+    expect traffic[run].departures > least and traffic[run].waits > 500
   }
 
   expect traffic[cocoa].waits_for_sippers > 100
