@@ -317,15 +317,16 @@ fn signatures(hills: [World]) -> List<Signature> {
 // spend where the other hill's would be. It's about 100 if nothing is inherited.
 data Loyalty { riding: Int, climbing: Int }
 
+// `hills` has each of the two hills by turns.
 fn loyalty(take hills: List<World>, marks: [Signature], seconds: F32) -> Loyalty {
   var riding = [0, 0], climbing = [0, 0]
-  for own, edit world in hills {
+  for turn, edit world in hills {
     for _ in 0..day.ticks(seconds) {
       world.step()
       for child in world.crowd.children {
         cell = hill.cell_at(child.body.at)
         for whose, signature in marks {
-          side = if whose == own { 0 } else { 1 }
+          side = if whose == turn % 2 { 0 } else { 1 }
           if child.is_riding() and signature.grooves[cell] { riding[side] += 1 }
           if child.activity is :climbing and signature.stairways[cell] { climbing[side] += 1 }
         }
@@ -356,8 +357,13 @@ test "children follow the grooves and stairways of others, at dusk and after a n
   next_day = loyalty(hills, marks, 90)
   expect next_day.riding > 135 and next_day.climbing > 200
 
-  // Hills that forgot everything overnight wouldn't pass.
-  forgotten = loyalty(hills.map(world => with_snow(world, Snow.new(7, 72))), marks, 90)
+  // Hills that forgot everything overnight wouldn't pass. A hill has only a few stairways, which
+  // may fall on its old ones by luck, so this takes six such mornings on each.
+  mornings = List.filled_by(12, turn => {
+    World { ..with_snow(hills[turn % 2], Snow.new(7, 72)), dice: Dice.new(u32(turn)) }
+  })
+
+  forgotten = loyalty(mornings, marks, 90)
   expect forgotten.riding < 120 and forgotten.climbing < 120
 }
 
