@@ -146,7 +146,7 @@ test "each child is drawn where they are, in a coat that shows their nerve, and 
       continue
     }
 
-    expect (view.color_at(cloth).r > view.color_at(cloth).g) == view.world().crowd.is_blocked(run)
+    expect (view.color_at(cloth).r > view.color_at(cloth).g) == view.world().is_blocked(run)
   }
 }
 

@@ -141,20 +141,23 @@ pub fn Crowd.find(self, number: Size) -> Size? {
   if @children.get(index)?.number == number { index } else { none }
 }
 
-pub fn Crowd.is_blocked(self, run: RunId) -> Bool {
-  claim result == any child in @children { runs.is_in_the_way(run, child.body.at) }
+// `stand` is where the cocoa stand is, here and below.
+pub fn Crowd.is_blocked(self, run: RunId, stand: Vec2) -> Bool {
+  claim result
+    == (runs.is_under_stand(run, stand)
+      or any child in @children { runs.is_in_the_way(run, child.body.at) })
 
-  @children.any(child => runs.is_in_the_way(run, child.body.at))
+  runs.is_under_stand(run, stand) or @children.any(child => runs.is_in_the_way(run, child.body.at))
 }
 
-// Sends a child down a run, if they're ready and nobody is in the way. This is the only way that a
+// Sends a child down a run, if they're ready and nothing is in the way. This is the only way that a
 // ride begins.
-pub fn Crowd.push_off(edit self, index: Size, run: RunId) -> Bool {
+pub fn Crowd.push_off(edit self, index: Size, run: RunId, stand: Vec2) -> Bool {
   require index < @children.size
   spec rider = old @children[index]
   spec is_clear = every child in old @children { not runs.is_in_the_way(run, child.body.at) }
 
-  claim result == (rider.is_ready_for(run) and is_clear)
+  claim result == (rider.is_ready_for(run) and is_clear and not runs.is_under_stand(run, stand))
   claim if result {
     @children[index].activity is :riding(ride)
       and ride.run == run
@@ -170,7 +173,7 @@ pub fn Crowd.push_off(edit self, index: Size, run: RunId) -> Bool {
     other == index or identical(@children[other], (old @children)[other])
   }
 
-  if not @children[index].is_ready_for(run) or @is_blocked(run) { return false }
+  if not @children[index].is_ready_for(run) or @is_blocked(run, stand) { return false }
   @children[index].body.at = runs.start(run)
   @children[index].activity = :riding(Ride { run })
   true
@@ -185,11 +188,11 @@ spec fn may_have_pushed_off(was: Child, now: Child) -> Bool {
 }
 
 // Lets whoever has waited longest at each start go, if they can.
-pub fn Crowd.serve(edit self, lines: Lines) {
+pub fn Crowd.serve(edit self, lines: Lines, stand: Vec2) {
   claim @children.size == old @children.size
   claim every index, now in @children { may_have_pushed_off((old @children)[index], now) }
   claim every index, now in @children {
-    (old @children)[index].is_riding() or has_clear_start(now, @children)
+    (old @children)[index].is_riding() or has_clear_start(now, @children, stand)
   }
 
   for run in 0..run_count {
@@ -200,6 +203,6 @@ pub fn Crowd.serve(edit self, lines: Lines) {
       runs.blocks_one_run(other, run)
     }
 
-    if lines.first(run) is some(index) { _ = @push_off(index, run) }
+    if lines.first(run) is some(index) { _ = @push_off(index, run, stand) }
   }
 }

@@ -85,11 +85,15 @@ fn ponder(edit child: Child, until: Size, around: Surroundings, edit dice: Dice)
   }
 }
 
+// A start that the cocoa stand is on may never clear, so a child would rather take any other run.
+const endless_wait: F32 = 1000
+
 // What puts a child off each run: the wait, the climb, and a whim of their own.
 fn bothers(child: Child, around: Surroundings) -> List<Int> {
   at = child.body.at
   List.filled_by(run_count, run => {
-    wait = F32(around.lines.ahead_of(run, child.number)) * 1.6
+    in_line = F32(around.lines.ahead_of(run, child.number)) * 1.6
+    wait = in_line + if runs.is_under_stand(run, around.paths.stand) { endless_wait } else { 0 }
     along_top = if walk.is_on_top(at) { (runs.start(run).x - at.x).abs() } else { 0 }
     effort = max(around.paths.to_top(runs.bowl(run)).effort_from(at), along_top * 2)
     whim = random((child.number * run_count + run) * 7 + child.rides) * 22

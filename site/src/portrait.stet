@@ -76,7 +76,7 @@ fn doing(child: Child, world: World) -> Text {
 fn waiting(run: RunId, child: Child, world: World) -> Text {
   ahead = Lines.of(world.crowd.children).ahead_of(run, child.number)
   if ahead > 0 { return "In line for {runs.name(run)}, with {ahead} ahead." }
-  if world.crowd.is_blocked(run) {
+  if world.is_blocked(run) {
     "Waiting for {runs.name(run)} to clear."
   } else {
     "Stepping up to {runs.name(run)}."

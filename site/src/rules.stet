@@ -42,13 +42,15 @@ pub spec fn minds_have_causes(before: [Child], after: [Child]) -> Bool {
   }
 }
 
-// A child who has just begun a ride is on the start of the run that they chose, and nobody else is
-// in the way of it.
-pub spec fn has_clear_start(rider: Child, crowd: [Child]) -> Bool {
+// A child who has just begun a ride is on the start of the run that they chose, and neither the
+// cocoa stand nor anyone else is in the way of it.
+pub spec fn has_clear_start(rider: Child, crowd: [Child], stand: Vec2) -> Bool {
   if rider.activity is :riding(ride) {
-    identical(rider.body.at, runs.start(ride.run)) and every other in crowd {
-      other.number == rider.number or not runs.is_in_the_way(ride.run, other.body.at)
-    }
+    identical(rider.body.at, runs.start(ride.run))
+      and not runs.is_under_stand(ride.run, stand)
+      and every other in crowd {
+        other.number == rider.number or not runs.is_in_the_way(ride.run, other.body.at)
+      }
   }
 }
 
@@ -56,7 +58,7 @@ pub spec fn has_clear_start(rider: Child, crowd: [Child]) -> Bool {
 pub spec fn starts_are_clear(before: [Child], after: [Child], stand: Vec2) -> Bool {
   every now in after {
     if now.activity is :riding(ride) {
-      (has_clear_start(now, after) and not runs.is_under_stand(ride.run, stand))
+      has_clear_start(now, after, stand)
         or any was in before { was.number == now.number and was.is_riding_on(ride.run) }
     }
   }

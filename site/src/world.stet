@@ -8,7 +8,7 @@ import ./habits { Surroundings }
 import ./hill
 import ./history { History }
 import ./lines { Lines }
-import ./mind { run_count }
+import ./mind { RunId, run_count }
 import ./paths { Paths }
 import ./rules
 import ./shovel
@@ -83,6 +83,8 @@ pub fn World.send_flurry(edit self, at: Vec2) { @weather.send_flurry(hill.confin
 
 pub fn World.stand(self) -> Vec2 { @paths.stand }
 
+pub fn World.is_blocked(self, run: RunId) -> Bool { @crowd.is_blocked(run, @paths.stand) }
+
 pub fn World.move_stand(edit self, to: Vec2) { @paths.move_stand(to, @snow) }
 
 pub fn World.step(edit self) {
@@ -143,5 +145,5 @@ fn World.move_children(edit self) {
   for finish in finishes { @history.record(finish.run, finish.rider) }
 
   @crowd.witness(finishes, edit @dice)
-  @crowd.serve(lines)
+  @crowd.serve(lines, @paths.stand)
 }

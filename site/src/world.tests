@@ -116,11 +116,11 @@ test "children leave in the order that they joined the line, and never into some
   expect watch_starts(edit world, 12).sum(start => start.departures) > 60
 }
 
-test "with the stand or a bump at a start, its line waits for whoever is there, and still moves" {
+test "with the stand behind a start or a bump on it, its line waits its turn and still moves" {
   set_time_limit(5m)
   var world = World.new(2)
   (cocoa, on_bump, above_bump) = (2, 7, 12)
-  world.move_stand(runs.start(cocoa) - vec2(0, each(F32(0), 5)))
+  world.move_stand(runs.start(cocoa) - vec2(0, each(F32(1), 5)))
   world.heap_snow(runs.start(on_bump), 3)
   world.heap_snow(runs.start(above_bump) + vec2(0, 5), 3)
 
@@ -151,6 +151,18 @@ test "nobody pushes off while the cocoa stand is on their start, and they do onc
 
   world.move_stand(first_stand)
   expect departures(edit world, 7, 60) > 5
+}
+
+test "when the stand closes the two mildest runs all day, everyone still goes home" {
+  set_time_limit(5m)
+  var world = World.new(2)
+  world.move_stand(runs.start(0) + vec2(6, 3))
+  traffic = watch_starts(edit world, 345)
+  expect traffic[..2].all(start => start.departures == 0) and traffic[2].departures > 100
+
+  // Some dared no other run, and so waited.
+  expect traffic[0].waits + traffic[1].waits > 500
+  expect world.crowd.children.is_empty()
 }
 
 test "wherever the stand is put along the starts, nobody pushes off into it or waits for nothing" {

@@ -33,7 +33,7 @@ pub fn gather(world: World, fixed: [Figure], ahead: F32, camera: Camera2d) -> Li
   figures.extend(fixed)
   figures.push(Figure { at: world.stand(), shape: :stand })
   for run in 0..run_count {
-    figures.push(Figure { at: runs.flag(run), shape: :flag(world.crowd.is_blocked(run)) })
+    figures.push(Figure { at: runs.flag(run), shape: :flag(world.is_blocked(run)) })
   }
 
   // The margin is for whatever stands outside the view, but reaches into it or casts light there.

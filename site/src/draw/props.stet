@@ -33,7 +33,7 @@ pub fn paint_pine(edit ink: Ink, at: Vec2, height: F32, seconds: F32) {
   }
 }
 
-// The flag at a start is green while the way is clear, and red while someone is in it.
+// The flag at a start is green while the way is clear, and red while it's blocked.
 pub fn paint_flag(edit ink: Ink, at: Vec2, is_blocked: Bool, seconds: F32) {
   ink.fill(stroke(at, Vec2.zero(), vec2(0, -4.6), 0.1), timber)
   ripple = sin(at.x * 2.6 - seconds * 5) * at.x * 0.1
