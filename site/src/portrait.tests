@@ -29,3 +29,20 @@ test "a portrait says what a child is doing, what they dare, and whose groove th
 
   expect Portrait.of(third, world).doing.ends_with("with 2 ahead.")
 }
+
+test "the card credits a run's first track to the child who set off first, though another passed them" {
+  set_time_limit(3m)
+  var world = World.new(2), first = Map<RunId, Size>()
+  for _ in 0..day.ticks(40) {
+    world.step()
+    for child in world.crowd.children {
+      if child.activity is :riding(ride) { _ = first.get_or_insert(ride.run, child.number) }
+    }
+  }
+
+  newcomer = world.crowd.children.last() else panic("the hill is empty")
+  for run, number in first {
+    expect inheritance(run, newcomer, world)
+      .starts_with("Its first track was cut by {name_of(number)}")
+  }
+}
