@@ -32,7 +32,7 @@ test "a portrait says what a child is doing, what they dare, and whose groove th
 
 test "the card credits a run's first track to the child who set off first, though another passed them" {
   set_time_limit(3m)
-  var world = World.new(2), first = Map<RunId, Size>()
+  var world = World.new(u32(each(1..9))), first = Map<RunId, Size>()
   for _ in 0..day.ticks(40) {
     world.step()
     for child in world.crowd.children {
