@@ -85,7 +85,10 @@ fn waiting(run: RunId, child: Child, world: World) -> Text {
 
 // Whose groove the child is about to follow.
 fn inheritance(run: RunId, child: Child, world: World) -> Text {
-  story = world.history.of(run) else return "Nobody has made it down {runs.name(run)} yet."
+  if world.history.of(run) is not some(story) or story.rides == 0 {
+    return "Nobody has made it down {runs.name(run)} yet."
+  }
+
   maker = if story.pioneer == child.number {
     "this very child"
   } else if world.crowd.find(story.pioneer) is none {

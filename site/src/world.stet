@@ -142,8 +142,11 @@ fn World.move_children(edit self) {
   lines = Lines.of(@crowd.children)
   around = Surroundings { paths: @paths, lines, tick: @tick }
   finishes = @crowd.act(around, edit @snow, edit @dice)
-  for finish in finishes { @history.record(finish.run, finish.rider) }
+  for finish in finishes { @history.count_ride(finish.run) }
 
   @crowd.witness(finishes, edit @dice)
   @crowd.serve(lines, @paths.stand)
+  for child in @crowd.children {
+    if child.activity is :riding(ride) { @history.note_rider(ride.run, child.number) }
+  }
 }
