@@ -55,6 +55,8 @@ fn mark_of(child: Child) -> Mark? {
     }
   }
 
+  // A child who has spilled, or has only just stopped, has some speed but takes no steps.
+  if child.activity is :fallen(_) | :pondering(_) { return none }
   if fract(body.paces) >= length { return none }
   Mark { at: body.footprint(), heading: body.heading, length: 0.9, depth: 1, is_boot: true }
 }
