@@ -267,6 +267,21 @@ test "holding a tool down uses it, but the first finger of a pinch doesn't" {
   expect view.color_at(mug).r > view.color_at(mug).g + 100
 }
 
+test "a quick click uses the tool, even if the mouse is still moving" {
+  set_time_limit(16m)
+  var view = Viewing.open()
+  view.play(1, pace: :paused, draws: false)
+  view.tab.click("Cocoa")
+  view.point_at(vec2(211, 112))
+  view.tab.pointer_down()
+  view.point_at(vec2(215, 112))
+  view.tab.pointer_up()
+
+  view.play(1, pace: :paused)
+  mug = view.color_at(vec2(215, 112 - 10.4))
+  expect mug.r > mug.g + 100
+}
+
 test "picking a child shows their card, and the camera closes in on them" {
   set_time_limit(16m)
   var view = Viewing.open()
