@@ -1,11 +1,11 @@
 // Tests that look for the viewer's bumps in the page's picture.
 import shading { Vec2, direction, vec2 }
-import test_tabs { TestColor }
+import test_tabs { TestColor, css, wait }
 import ./dice { Dice }
 import ./hill
 import ./scenery
 import ./snow { Cell }
-import ./viewing { Viewing, brightness }
+import ./viewing { Viewing, brightness, scale }
 import ./world { World, crossings }
 
 with test_tabs
@@ -161,6 +161,36 @@ test "a click makes a mound, holding makes it bigger, and it rises before the vi
   early = count_changed(other_level, surroundings(view, crossings[1]))
   view.play(10, pace: :paused)
   expect early >= 6 and count_changed(other_level, surroundings(view, crossings[1])) * 2 > early * 3
+}
+
+test "any press builds a bump, by mouse or finger, however brief it is and however far it slides" {
+  set_time_limit(25m)
+  var view = Viewing.open(), dice = Dice.new(3), built = List<Vec2>()
+  view.play(1, pace: :paused, draws: false)
+  for k in 0..12 {
+    (is_finger, tenths, slide) = (k % 2 == 0, k / 2 % 2, [F32(0), 3, 15][k / 4])
+    at = draw_place(view.world(), :bare, built, edit dice)
+    (x, y) = (F64(at.x) * scale, F64(at.y) * scale)
+    if is_finger {
+      view.tab.finger_down(css("canvas"), x - F64(slide) * scale, y)
+      view.tab.finger_move(css("canvas"), x, y)
+      wait(100ms * tenths)
+      view.tab.finger_up()
+    } else {
+      view.point_at(at - vec2(slide, 0))
+      view.tab.pointer_down()
+      view.point_at(at)
+      wait(100ms * tenths)
+      view.tab.pointer_up()
+    }
+
+    wait(100ms)
+    built.push(at)
+  }
+
+  view.point_at(vec2(160, 2))
+  view.play(1, pace: :paused)
+  expect_mounds(view, built)
 }
 
 type Surface = groove | stairway | bare
