@@ -80,8 +80,10 @@ pub fn move(event: PointerEvent) {
   }
 }
 
+// Letting go of a tool counts as a click, however far it has slid. With Look, a slide is a drag.
 pub fn lift(event: PointerEvent) {
-  if @pointers.lift(event) and (@is_working or @tool == :look) { @fresh_press = hovered() }
+  is_tap = @pointers.lift(event)
+  if @is_working or (is_tap and @tool == :look) { @fresh_press = hovered() }
   @is_working = false
 }
 
