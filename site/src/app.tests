@@ -312,6 +312,49 @@ test "picking a child shows their card, and the camera closes in on them" {
   expect view.tab.count(css("aside")) == 0
 }
 
+// Opens the page, and follows someone who is at the top of the hill.
+fn following_someone() -> Viewing {
+  var view = Viewing.open()
+  view.play(1, pace: :paused, draws: false)
+  view.use(:look, runs.place_in_line(7, 3))
+  view.play(15, pace: :paused, draws: false)
+  expect view.tab.count(css("aside")) == 1
+  view
+}
+
+test "the arrows leave a child who is being followed, as a drag does, but zooming doesn't" {
+  set_time_limit(16m)
+  view = following_someone()
+  view.tab.press_in(css("canvas"), "-")
+  wait(100ms)
+  expect view.tab.count(css("aside")) == 1
+
+  view.tab.press("right")
+  wait(100ms)
+  expect view.tab.count(css("aside")) == 0
+}
+
+test "the keyboard can put the stand in a corner of the meadow, and a ring shows where it's aimed" {
+  set_time_limit(16m)
+  var view = Viewing.open()
+  view.play(1, pace: :paused, draws: false)
+  view.tab.press_in(css("canvas"), "4")
+
+  // Each arrow goes a tenth of the window, from its middle.
+  for key in ["left", "down"] {
+    for _ in 0..4 { view.tab.press(key) }
+  }
+
+  view.tab.press("enter")
+  view.play(1, pace: :paused)
+  aim = vec2(32, 180)
+  mug = view.color_at(aim - vec2(0, 10.4))
+  expect mug.r > mug.g + 100
+
+  ring = List.filled_by(12, k => view.color_at(aim + direction(1 + F32(k) * 0.09) * 7))
+  expect ring.count(color => brightness(color) < 150) >= 4
+}
+
 test "the day carries on, and is drawn again, after the GPU is lost" {
   set_time_limit(16m)
   var view = Viewing.open()
