@@ -31,6 +31,12 @@ pub fn Camera.follow(edit self, motion: Motion) {
   @zoom.follow(motion, across, down, most_zoom)
 }
 
+// Pans and zooms with a key.
+pub fn Camera.steer(edit self, motion: Motion) { @follow(motion) }
+
+// The place where the keyboard uses a tool.
+pub fn Camera.aim(self) -> Vec2 { @place_under(@width / 2.0, @height / 2.0) }
+
 // Eases toward a view that has this place in its middle.
 pub fn Camera.drift_toward(edit self, at: Vec2, seconds: F32, is_closing_in: Bool) {
   least_zoom = if is_closing_in { min(close_up_pixels / @fit(), most_zoom) } else { 1.0 }

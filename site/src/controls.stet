@@ -104,9 +104,9 @@ pub fn zoom_by(scale: F64) {
 pub fn press_key(event: KeyEvent) {
   if gestures.key(event, @camera.width, @camera.height) is some(motion) {
     event.prevent_default()
-    @camera.follow(motion)
+    @camera.steer(motion)
   } else if event.key == "Enter" {
-    @fresh_press = @camera.place_under(@camera.width / 2.0, @camera.height / 2.0)
+    @fresh_press = @camera.aim()
   }
 }
 
