@@ -12,7 +12,7 @@ A coat shows its wearer's nerve, from blue for careful to red for bold. A start'
 | 4 | Cocoa | Move the stand, and watch new paths wear in. Cocoa makes a child braver, and they stay longer. |
 | 5, 6, 7 | | Pause, play, or hurry at five times the speed. |
 
-Scroll or pinch to zoom. With the focus on the picture, the arrows, + and - move the view, and Enter uses the tool in the middle of it.
+Scroll or pinch to zoom. With the focus on the picture, the arrows, + and - move the view and a ring, and Enter uses the tool in the ring. Zoom in for finer steps.
 
     stet run     # serves it at http://127.0.0.1:8080, for a browser that has WebGPU
     stet prove   # proves the claims

@@ -75,9 +75,7 @@ fn keep_up_with(session: Session, seconds: F32) {
 
 fn rings(session: Session) -> List<Ring> {
   var found = List<Ring>()
-  if controls.hovered() is some(at) and controls.tool != :look {
-    found.push(Ring { at, radius: controls.tool.reach() })
-  }
+  if controls.ringed() is some(at) { found.push(Ring { at, radius: controls.tool.reach() }) }
 
   if session.child(controls.followed) is some(child) {
     found.push(Ring { at: session.place_of(child) - vec2(0, 1.2), radius: 3 })
@@ -96,7 +94,7 @@ view Page() {
     <canvas
       class="using-{controls.tool.name}"
       role="application"
-      aria-label="A snowy hill, where children ride sleds down polished grooves and climb back up. The arrow keys, plus and minus move the view, and Enter uses the chosen tool in the middle of it."
+      aria-label="A snowy hill, where children ride sleds down polished grooves and climb back up. The arrow keys, plus and minus move the view and a ring, and Enter uses the chosen tool in the ring."
       tabindex="0"
       on.mount={@screen = element}
       on.keydown={controls.press_key(event)}

@@ -9,7 +9,13 @@ pub const most_zoom = 6.0
 // One unit of the hill takes this many pixels when the camera closes in on a child.
 const close_up_pixels = 11.0
 
-pub data Camera { zoom: Zoom = Zoom.new(), width: F64 = 960.0, height: F64 = 600.0 }
+// `target` is where the keys have steered to, until something else moves the view.
+pub data Camera {
+  zoom: Zoom = Zoom.new(),
+  width: F64 = 960.0,
+  height: F64 = 600.0,
+  target: Vec2? = none,
+}
 
 // How many pixels one unit of the hill takes when all of it is shown.
 fn Camera.fit(self) -> F64 { min(@width / F64(hill.width), @height / F64(hill.height)) }
@@ -29,13 +35,22 @@ pub fn Camera.follow(edit self, motion: Motion) {
   across = Extent.new(@width, F64(hill.width) * @fit())
   down = Extent.new(@height, F64(hill.height) * @fit())
   @zoom.follow(motion, across, down, most_zoom)
+  @target = none
 }
 
-// Pans and zooms with a key.
-pub fn Camera.steer(edit self, motion: Motion) { @follow(motion) }
+// Pans and zooms with a key. The view stops at the hill's edges, but the aim goes on to them.
+pub fn Camera.steer(edit self, motion: Motion) {
+  step = vec2(F32(motion.dx / @width), F32(motion.dy / @height)) * @view().size
+  target = (@aim() - step).max(Vec2.zero()).min(vec2(hill.width, hill.height))
+  @follow(motion)
+  @zoom =
+    Zoom.new(scale: @zoom.scale, x: F64(target.x / hill.width), y: F64(target.y / hill.height))
+  @stay_on_hill()
+  @target = target
+}
 
 // The place where the keyboard uses a tool.
-pub fn Camera.aim(self) -> Vec2 { @place_under(@width / 2.0, @height / 2.0) }
+pub fn Camera.aim(self) -> Vec2 { @target else @place_under(@width / 2.0, @height / 2.0) }
 
 // Eases toward a view that has this place in its middle.
 pub fn Camera.drift_toward(edit self, at: Vec2, seconds: F32, is_closing_in: Bool) {

@@ -15,7 +15,7 @@ pub table Tool | label: Str | hint: Str {
 // How far from the pointer a tool's work goes.
 pub fn Tool.reach(self) -> F32 {
   match self {
-    :look => 0
+    :look => 3
     :bump => shovel.bump_radius + 1
     :flurry => weather.flurry_radius
     :cocoa => 7
@@ -42,6 +42,9 @@ var is_working = false
 var held_seconds: F32 = 0
 var fresh_press: Vec2? = none
 
+// Whether the keyboard has aimed since the pointer last did.
+var is_aiming_by_key = false
+
 // The seconds for which the camera will go on zooming in on the followed child.
 var closing_in: F32 = 0
 
@@ -53,7 +56,7 @@ pub fn resize(width: F64, height: F64) {
   if (width, height) != (@camera.width, @camera.height) { @camera.resize(width, height) }
 }
 
-pub fn follow(number: Size) { (@followed, @closing_in) = (number, 1) }
+pub fn follow(number: Size) { (@followed, @closing_in, @is_aiming_by_key) = (number, 1, false) }
 
 pub fn let_go() { @followed = none }
 
@@ -64,16 +67,18 @@ pub fn track(at: Vec2, seconds: F32) {
   @camera.drift_toward(at, seconds, is_closing_in: @closing_in > 0)
 }
 
+fn point(event: PointerEvent) { (@pointer, @is_aiming_by_key) = ((event.x, event.y), false) }
+
 // A second finger turns the touch into a pinch, whatever the tool.
 pub fn press(event: PointerEvent) {
   @pointers.press(event)
-  @pointer = (event.x, event.y)
+  point(event)
   @is_working = @tool != :look and event.button == 0 and @pointers.count() == 1
   @held_seconds = 0
 }
 
 pub fn move(event: PointerEvent) {
-  @pointer = (event.x, event.y)
+  point(event)
   if @pointers.move(event) is some(motion) and not @is_working {
     @camera.follow(motion)
     if motion.pointer_count == 1 { let_go() }
@@ -100,18 +105,25 @@ pub fn zoom_by(scale: F64) {
   @camera.follow(Motion { x: @camera.width / 2.0, y: @camera.height / 2.0, scale })
 }
 
-// The arrows, + and - move the view, and Enter uses the tool in the middle of it.
+// The arrows, + and - move the view and the keyboard's aim, and Enter uses the tool there.
 pub fn press_key(event: KeyEvent) {
   if gestures.key(event, @camera.width, @camera.height) is some(motion) {
     event.prevent_default()
     @camera.steer(motion)
+    if motion.scale == 1.0 { let_go() }
+    @is_aiming_by_key = @followed is none
   } else if event.key == "Enter" {
-    @fresh_press = @camera.aim()
+    (@fresh_press, @is_aiming_by_key) = (@camera.aim(), true)
   }
 }
 
 // The place on the hill that's under the pointer.
-pub fn hovered() -> Vec2? { @pointer.map(((x, y)) => @camera.place_under(x, y)) }
+fn hovered() -> Vec2? { @pointer.map(((x, y)) => @camera.place_under(x, y)) }
+
+// Where to ring the tool's reach. Look only needs a ring when there's no pointer to go by.
+pub fn ringed() -> Vec2? {
+  if @is_aiming_by_key { @camera.aim() } else if @tool != :look { hovered() } else { none }
+}
 
 // Notes that a frame's time has passed, and returns the place where the tool is being held down.
 // The tool waits a moment before it starts, in case a second finger is on its way.
