@@ -1,5 +1,5 @@
 import shading { Vec2, direction, fract, vec2 }
-import test_tabs { css, open_tab, wait }
+import test_tabs { css, open_tab, role, wait }
 import ./child { Body }
 import ./day
 import ./draw/kid { Kid }
@@ -332,6 +332,17 @@ test "the arrows leave a child who is being followed, as a drag does, but zoomin
   view.tab.press("right")
   wait(100ms)
   expect view.tab.count(css("aside")) == 0
+}
+
+test "the keyboard can find out which run each of the card's bars is for" {
+  set_time_limit(16m)
+  view = following_someone()
+  view.tab.focus("Stop following")
+  for run in 0..3 {
+    view.tab.press("tab")
+    wait(500ms)
+    expect view.tab.texts(role(:tooltip)) == [runs.name(run)]
+  }
 }
 
 test "the keyboard can put the stand in a corner of the meadow, and a ring shows where it's aimed" {
