@@ -345,6 +345,13 @@ test "the keyboard can find out which run each of the card's bars is for" {
   }
 }
 
+test "whatever has a tooltip can take the focus" {
+  set_time_limit(16m)
+  view = following_someone()
+  tips = view.tab.count(css("[data-tip]"))
+  expect view.tab.count(css("[data-tip]:is(button, [tabindex='0'])")) == tips > mind.run_count
+}
+
 test "the keyboard can put the stand in a corner of the meadow, and a ring shows where it's aimed" {
   set_time_limit(16m)
   var view = Viewing.open()
