@@ -20,6 +20,7 @@ pub view Card(child: Portrait) {
         <span
           class="run-{opinion.verdict.name}"
           role="img"
+          tabindex="0"
           aria-label="{runs.name(opinion.run)}: fright {opinion.fright}, {opinion.verdict.name}"
           data-tip={runs.name(opinion.run)}
           style.height="{max(opinion.fright, 3)}%"
