@@ -109,10 +109,24 @@ spec fn may_have_watched(was: Child, now: Child, finishes: [Finish]) -> Bool {
     }
 }
 
+// A run only comes to look milder or scarier if one of its rides was at least that mild or scary.
+spec fn believes_eyes(was: Mind, now: Mind, finishes: [Finish]) -> Bool {
+  every run in 0..run_count {
+    (before, after) = (was.beliefs[run].fright, now.beliefs[run].fright)
+    (after >= before
+        or any seen in finishes { seen.run == run and seen.impression.fright <= after })
+      and (after <= before
+        or any seen in finishes { seen.run == run and seen.impression.fright >= after })
+  }
+}
+
 // Lets those who were watching some rides learn from them.
 pub fn Crowd.witness(edit self, finishes: [Finish], edit dice: Dice) {
   claim carries_on(old @children, @children)
   claim every index, now in @children { may_have_watched((old @children)[index], now, finishes) }
+  claim every index, now in @children {
+    believes_eyes((old @children)[index].mind, now.mind, finishes)
+  }
 
   for finish in finishes {
     for edit child in @children {

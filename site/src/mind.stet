@@ -60,13 +60,18 @@ pub fn Mind.choose(edit self, bothers: [Int]) {
   @choice = best
 }
 
-// A child has learned from a ride on one run. What they believe of it has moved toward that ride
-// and no further, and what they believe of the others is as it was.
+// A level has gone at least a third of the way to another, apart from rounding, and no further.
+spec fn moves_toward(was: Level, now: Level, goal: Level) -> Bool {
+  min(was, goal) <= now <= max(was, goal) and (goal - now).abs() * 3 <= (goal - was).abs() * 2 + 2
+}
+
+// A child has learned from a ride on one run. What they believe of it has moved toward that ride,
+// and what they believe of the others is as it was.
 pub spec fn learns_only(before: Mind, after: Mind, run: RunId, ride: Impression) -> Bool {
   (was, now) = (before.beliefs[run], after.beliefs[run])
   now.rides_seen > was.rides_seen
-    and min(was.fright, ride.fright) <= now.fright <= max(was.fright, ride.fright)
-    and min(was.fun, ride.fun) <= now.fun <= max(was.fun, ride.fun)
+    and moves_toward(was.fright, now.fright, ride.fright)
+    and moves_toward(was.fun, now.fun, ride.fun)
     and every other in 0..run_count {
       other == run or after.beliefs[other] == before.beliefs[other]
     }
