@@ -36,6 +36,13 @@ pub fn act(edit child: Child, around: Surroundings, edit ground: Snow, edit dice
     child.mind.beliefs == was.mind.beliefs
   }
 
+  // Only a rider polishes the snow, and only someone on foot roughens it.
+  claim if was.is_riding() {
+    snow.only_polished(old ground, ground)
+  } else {
+    snow.only_polished(ground, old ground)
+  }
+
   claim nerve_has_cause(was, child)
   claim child.number == was.number and child.sled == was.sled
   claim if child.activity is :riding(ride) {
