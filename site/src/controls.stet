@@ -56,7 +56,9 @@ pub fn resize(width: F64, height: F64) {
   if (width, height) != (@camera.width, @camera.height) { @camera.resize(width, height) }
 }
 
-pub fn follow(number: Size) { (@followed, @closing_in, @is_aiming_by_key) = (number, 1, false) }
+pub fn follow(number: Size) {
+  (@followed, @closing_in, @is_aiming_by_key) = (number, 1, false)
+}
 
 pub fn let_go() { @followed = none }
 
