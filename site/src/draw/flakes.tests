@@ -42,3 +42,25 @@ test "a spill throws a wider burst, which is over once the child lies still" {
   expect spray(:fallen(9), 3).any(flake => (flake.at.x - place.x).abs() > 1.5)
   expect spray(:fallen(9), 0).is_empty()
 }
+
+fn snowfall_at(hour: F32, seconds: F32, camera: Camera2d) -> List<Flake> {
+  var flakes = List<Flake>()
+  add_snowfall(edit flakes, weather.snowfall(hour), seconds, camera)
+  flakes
+}
+
+test "at night, flakes drift down all over the view, and by day there are none" (seconds: u16) {
+  camera = Camera2d { top_left: vec2(40, 60), size: vec2(160, 100) }
+  expect [F32(8), 13, 21, 31.5].all(hour => snowfall_at(hour, F32(seconds), camera).is_empty())
+
+  now = snowfall_at(26, F32(seconds), camera)
+  for corner in [vec2(40, 60), vec2(120, 60), vec2(40, 110), vec2(120, 110)] {
+    expect now.count(flake => 0 <= flake.at.x - corner.x < 80 and 0 <= flake.at.y - corner.y < 50)
+      > 400
+  }
+
+  // A few have left the bottom, and come back at the top.
+  later = snowfall_at(26, F32(seconds) + 0.25, camera)
+  expect List.filled_by(now.size, k => later[k].at.y - now[k].at.y).count(drop => 1 < drop < 7)
+    > now.size * 9 / 10
+}

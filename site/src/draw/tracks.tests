@@ -1,18 +1,9 @@
-import ../child { Body, Sled }
-import ../mind { Belief, Mind }
 import ../runs
+import ./flakes { child_moving }
 
 test "a child who is tumbling after a spill leaves no boot prints" {
-  child = Child {
-    number: 0,
-    sled: Sled { owner: 0, kind: :toboggan },
-    mind: Mind.new(50, _ => Belief { fright: 10, fun: 50 }),
-    body: Body { at: vec2(100, 120), velocity: vec2(0, 15), paces: 40.1 },
-    home_time: 9999,
-    activity: :fallen(9999),
-  }
-
-  expect mark_of(child) is none
+  expect mark_of(child_moving(:climbing, 6)) is not none
+  expect mark_of(child_moving(:fallen(9999), 15)) is none
 }
 
 test "whatever children are doing, a boot print is only drawn where one has just taken a step" {
