@@ -54,7 +54,9 @@ data Relief { whiter: Int, sides: Int, shadow: Int }
 
 // This is none if children are in the way.
 fn relief_at(view: Viewing, at: Vec2, open: Int) -> Relief? {
-  lit = uncovered(view, around(at + vec2(-3.2, -1))).map(place => view.color_at(place))
+  // Nearer the crest, a mound faces the sun less.
+  sunny_side = around(at + vec2(-3.2, -1)).filter(place => place.x < at.x - 3)
+  lit = uncovered(view, sunny_side).map(place => view.color_at(place))
   if lit.size < 3 { return none }
   light = lit.map(brightness).sorted()[1]
   far = try typical(view, around(at + vec2(4, -0.5)), brightness)
