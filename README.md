@@ -2,14 +2,14 @@
 
 Fresh snow covers a hill, and some 2,500 children come to it in a day, each with their own amount of nerve. They pick runs by the rides that they've watched, the wait and the climb. Runners polish the snow and boots roughen it. Sleds lean toward polish and walkers keep off it, so grooves and stairways form where nobody drew them. By dusk, about four minutes in, the slope is a shining braid whose makers have gone home. A little snow falls each night, and the next day's children find the old grooves under it.
 
-A coat shows its wearer's nerve, from blue for careful to red for bold. A start's flag is red while someone is in the way.
+A coat shows its wearer's nerve, from blue for careful to red for bold. A start's flag is red while someone is in the way, or the cocoa stand is.
 
 | Key | Tool | |
 |-|-|-|
 | 1 | Look | Pick a child to follow, and see how scary each run looks to them. Drag to look around. |
 | 2 | Bump | Click for a small bump, or hold for a big one. Sleds jump, swerve or spill, and those who see it think again. |
 | 3 | Flurry | Send a cloud to bury the tracks. |
-| 4 | Cocoa | Move the stand, and watch new paths wear in. Cocoa makes a child braver, and they stay longer. |
+| 4 | Cocoa | Move the stand, and watch new paths wear in. Cocoa makes a child braver, and they stay longer. Put on a start, it closes that run. |
 | 5, 6, 7 | | Pause, play, or hurry at five times the speed. |
 
 Scroll or pinch to zoom. With the focus on the picture, the arrows, + and - move the view and a ring, and Enter uses the tool in the ring. Zoom in for finer steps.
@@ -18,9 +18,12 @@ Scroll or pinch to zoom. With the focus on the picture, the arrows, + and - move
     stet prove   # proves the claims
     stet test    # runs the tests, of which those that look at the picture take about a quarter of an hour
 
-## An open question
+## Open questions
 
-Should the cocoa stand or a bump close a start that it's put on? Today only a child blocks a start. So sleds ride over the bump or out through the stand, and its customers are waited for like anyone else. Closing the start would also need a way for its line to give up.
+- **Should a deep drift show, or be smoothed away?** Today it looks level, so that it's never taken for a bump, but sleds feel its banks. After Flurry has been held on a run for 15 seconds, two thirds of the sleds there fly and a quarter spill, with nothing to see. Drifts could be shaded, or could spread out until sleds don't feel them.
+- **Should a bump close a start that it's built on?** Today children push off from it and ride over it, as they would lower down. It could close the start as the stand does, but it would then never wear away.
+- **Should sleds hit things?** Today they pass through children, as about one ride in eight does. They steer around the lone pines and the stand, but one or two a minute go through a stand that's put on a run. A hit could be a spill.
+- **Should the hill outlast a reload?** Today nothing is saved, so a reload begins the first day again.
 
 ## The rules, and what's proved
 
@@ -31,26 +34,29 @@ A claim about "any tick or tool" is on every method of `World`, including any th
 - When they choose, they take the most appealing run that they dare, and they take none only if they dare none.
 - All the way down, a rider is on the run that they chose.
 - A spill or a bad scare lowers their nerve, and any other ride raises it, as does cocoa, within 0 to 100. No tick or tool changes it in any other way.
-- No tick or tool changes what a child believes of a run, unless a ride on that run has just ended. Learning from a ride moves that one belief toward it, and no further.
+- No tick or tool changes what a child believes of a run, unless a ride on that run has just ended. Learning from a ride moves that one belief at least a third of the way toward it, apart from rounding, and no further.
+- Watching only makes a run look scarier or milder if a ride that was seen on it was at least that scary or mild.
 
 How scary a ride looks, who sees it, that anyone does, and how fun, the wait and the climb add up to appeal are only tested.
 
-**A child waits while the start is visibly blocked** (crowd.stet). It's proved that:
-- A push-off succeeds exactly when the child is at the head of the line for their chosen run, and nobody is in the way. The ride is on that run, and they believe that it's within their nerve.
+**A child waits while the start is visibly blocked** (crowd.stet), by a child or by the cocoa stand. Those who dare another run go there when the stand closes theirs. It's proved that:
+- A push-off succeeds exactly when the child is at the head of the line for their chosen run, and neither a child nor the stand is in the way. The ride is on that run, and they believe that it's within their nerve.
 - Arriving, moving and watching never begin a ride.
-- After any tick or tool, a child who has just begun a ride is on that run's start, and nobody else is in the way of it.
+- After any tick or tool, a child who has just begun a ride is on that run's start, and neither the stand nor anyone else is in the way of it.
 - Someone who is on a start is in the way of that run, and of no other.
+- From 18:30 until morning, no tick leaves a child climbing or in line. That they then get home is only tested.
 
-How much more ground counts as in the way, what counts as the head of the line, and that the flags agree, are only tested. So it is that lines are served in order, and that nobody waits at a clear start. Those two are checked at each tick of whole days, with the stand and bumps at the starts.
+How much more ground counts as in the way, how much the stand covers, what counts as the head of the line, that children leave a closed run, and that the flags agree, are only tested. So it is that lines are served in order, and that nobody waits at a clear start. Those two are checked at each tick of whole days, with the stand and bumps at the starts.
 
 **Snow is pushed or packed in whole units without disappearing** (snow.stet). It's proved that:
 - The units on the hill always add up to those that have fallen, and no cell has fewer than none.
 - A push takes from one cell just what it gives to another, and packing keeps a cell's units.
 - Children and the shovel neither add nor remove any snow, and no tick or tool lowers the total.
 - Polishing raises a cell's polish up to a limit, and roughening lowers it.
-- A sliding sled never takes polish off a cell or adds boot prints, and a step never does the opposite. The weather adds neither, and takes no snow from any cell.
+- A child who is riding never takes polish off a cell or adds boot prints, and any other child never does the opposite. The weather adds neither, and takes no snow from any cell.
+- A sliding sled piles snow no more than 6 units above the place that it takes it from.
 
-That sleds and boots do leave their marks, and where, is only tested.
+That sleds and boots do leave their marks, and where, is only tested. So it is that banks stay low from day to day, on a whole hill for a week and on single runs for a month.
 
 **Every sled stays with exactly one child** (crowd.stet). It's proved that each child on the hill has the sled that they brought, that no two have the same one, and that those on the hill and those who have gone home add up to all who came. No tick or tool changes a child's sled, or takes away a child who wasn't on their way home. A sled has no place of its own, so even a spill can't leave one behind. That it's drawn on its child's rope is only tested.
 
@@ -61,15 +67,13 @@ That sleds and boots do leave their marks, and where, is only tested.
 - Any tick or tool that changes the snow raises the revision, which is what tells the picture to draw it afresh.
 - Building a bump neither adds snow to the hill nor takes any away.
 
-That the heaped snow stays where sleds feel the bump is only tested, and for crowded bumps it's only nearly so. The shovel digs a trench, which can reach the ground, and a mound's shape takes no account of that. So a mound's edge can lie below the untouched snow, while it stands above the trench. Of the pairs of nearby cells where one has over 15 heaped units more than the other, tests ask that a sled feels at least 95% the same way round. They try a ringed bump, piles of bumps and a day of meddling.
+That the heaped snow stays where sleds feel the bump is only tested, and for crowded bumps it's only nearly so. The shovel digs a trench, which can reach the ground, and a mound's shape takes no account of that. So a mound's edge can lie below the untouched snow, while it stands above the trench. Of the pairs of nearby cells where one has over 15 heaped units more than the other, tests ask that a sled feels at least 95% the same way round. They try a ringed bump, piles of bumps and a day of meddling. Others wear bumps down with thousands of rides, and check that each cell's snow rises with its count.
 
 All of how a bump looks is only tested. bumps.tests measures mounds in the picture on grooves, stairways, bare snow and a drift, from morning to the next dawn, and looks for false ones on an untouched hill. The outline is measured only on bare snow by day. Children are drawn over a mound, so a thick crowd can cover part of one.
 
-**Later children inherit the grooves and stairways** (world.tests). This is only tested. The slope leads any crowd much the same way, so the test takes two hills and looks just where their tracks differ. Newcomers at dusk spend over 3 times as long on their own hill's grooves as where the other's would be, and the next morning's children over 1.35 times. For stairways it's over twice, both times. On hills that are given new snow overnight, it's under 1.2.
+**Later children inherit the grooves and stairways** (world.tests). This is only tested. The slope leads any crowd much the same way, so the test takes two hills and looks just where their tracks differ. Newcomers at dusk spend over 3 times as long on their own hill's grooves as where the other's would be, and the next morning's children over 1.35 times. For stairways it's over twice, both times. On hills that are given new snow overnight, it's under 1.2, taking six mornings together. These figures are for one pair of hills, and vary with the pair.
 
-Nothing is proved about motion, routes or the picture. Tests play whole days, and check that grooves and stairways form and stay apart, that bold and careful children end up on different runs, and that everyone gets home even if the viewer meddles. Others open the page on a GPU, and look for the children, sleds, tracks, grooves, paths, flags, spray, lanterns, moon, stars, scenery and each tool's work where a second copy of the world says that they should be. The moon and stars are looked for at dusk, and the rest of the night is tested by running the sky's code on the CPU. The night's falling flakes have only been looked at. The picture tests run on a software GPU, so the frame rate on a real one hasn't been measured.
-
-Children don't collide with each other. Riders steer around the stand and the lone pines, but nothing guarantees that they miss.
+It's proved that a ride never ends in the air. Nothing else is proved about motion, routes or the picture. Tests play whole days, and check that grooves and stairways form and stay apart, that bold and careful children end up on different runs, and that everyone gets home even if the viewer meddles. Others open the page on a GPU, and look for the children, sleds, tracks, grooves, paths, flags, spray, lanterns, moon, stars, scenery and each tool's work where a second copy of the world says that they should be. The moon and stars are looked for at dusk, and the rest of the night, with its falling flakes, is tested by running the picture's code on the CPU. The picture tests run on a software GPU, so the frame rate on a real one hasn't been measured.
 
 ## The code
 
