@@ -171,7 +171,7 @@ test "any press builds a bump, by mouse or finger, however brief it is and howev
   view.play(1, pace: :paused, draws: false)
   for k in 0..12 {
     (is_finger, tenths, slide) = (k % 2 == 0, k / 2 % 2, [F32(0), 3, 15][k / 4])
-    at = draw_place(view.world(), :bare, built, edit dice)
+    at = draw_empty_place(view.world(), built, edit dice)
     (x, y) = (F64(at.x) * scale, F64(at.y) * scale)
     if is_finger {
       view.tab.finger_down(css("canvas"), x - F64(slide) * scale, y)
@@ -215,6 +215,14 @@ fn draw_place(world: World, surface: Surface, taken: [Vec2], edit dice: Dice) ->
   }
 
   panic("there's no more room on a {surface.name}")
+}
+
+// Draws a place on bare snow, where no child would be in the way of measuring a mound.
+fn draw_empty_place(world: World, taken: [Vec2], edit dice: Dice) -> Vec2 {
+  loop {
+    at = draw_place(world, :bare, taken, edit dice)
+    if world.crowd.children.all(child => (child.body.at - at).length() > 8) { return at }
+  }
 }
 
 test "a bump of any size is plain on any surface, at every hour from then on" {
