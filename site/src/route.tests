@@ -49,9 +49,21 @@ test "a walker goes around a sheet of ice" {
   expect path.size < 300
 }
 
-test "no maze of paths and ice can trap a walker" (seed: u32) {
-  var dice = Dice.new(seed)
+fn maze(edit dice: Dice) -> Route {
   efforts = List.filled_by(square_count, _ => if dice.chance(0.5) { F32(2) } else { F32(30) })
-  route = Route.new(efforts, at => (at - goal).length() < 2)
-  expect walk(route, vec2(dice.between(100, 220), dice.between(50, 150))).size < 999
+  Route.new(efforts, at => (at - goal).length() < 2)
+}
+
+fn steps_through_maze(seed: u32) -> Size {
+  var dice = Dice.new(seed)
+  route = maze(edit dice)
+  walk(route, vec2(dice.between(100, 220), dice.between(50, 150))).size
+}
+
+test "no maze of paths and ice can trap a walker" (seed: u32) {
+  expect steps_through_maze(seed) < 999
+}
+
+test "a walker who has two equal ways around a corner takes one of them" {
+  expect steps_through_maze(1642172550) < 999
 }
