@@ -67,3 +67,14 @@ test "no maze of paths and ice can trap a walker" (seed: u32) {
 test "a walker who has two equal ways around a corner takes one of them" {
   expect steps_through_maze(1642172550) < 999
 }
+
+test "from anywhere in a maze, the way leads toward a square that's nearer the goal" (seed: u32) {
+  var dice = Dice.new(seed)
+  route = maze(edit dice)
+  for square in 0..square_count {
+    at = center_of(square)
+    if (at - goal).length() < 2 { continue }
+    way = route.way_from(at).map(part => if part == 0 { 0 } else { part / part.abs() })
+    expect route.effort_from(at + way * F32(square_size)) < route.effort_from(at)
+  }
+}
