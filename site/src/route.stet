@@ -116,10 +116,20 @@ pub fn Route.effort_from(self, at: Vec2) -> F32 {
 pub fn Route.way_from(self, at: Vec2) -> Vec2 {
   (column, row) = square_at(at)
   here = @at(column, row)
-  vec2(
-    descent(@at(column - 1, row), here, @at(column + 1, row)),
-    descent(@at(column, row - 1), here, @at(column, row + 1)),
-  ).normalize_or_zero()
+  across = descent(@at(column - 1, row), here, @at(column + 1, row))
+  down = descent(@at(column, row - 1), here, @at(column, row + 1))
+
+  // If the square between two good ways is no nearer, it could send a walker straight back.
+  between = @at(column + (if across < 0 { -1 } else { 1 }), row + (if down < 0 { -1 } else { 1 }))
+  way = if between < here {
+    vec2(across, down)
+  } else if across.abs() > down.abs() {
+    vec2(across, 0)
+  } else {
+    vec2(0, down)
+  }
+
+  way.normalize_or_zero()
 }
 
 // How much there is to gain along one axis, which is negative if that's by going backward.
