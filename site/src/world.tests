@@ -370,8 +370,8 @@ test "children follow the grooves and stairways of others, at dusk and after a n
   expect next_day.riding > 135 and next_day.climbing > 200
 
   // Hills that forgot everything overnight wouldn't pass. A hill has only a few stairways, which
-  // may fall on its old ones by luck, so this takes six such mornings on each.
-  mornings = List.filled_by(12, turn => {
+  // may fall on its old ones by luck, so this takes 24 such mornings on each.
+  mornings = List.filled_by(48, turn => {
     World { ..with_snow(hills[turn % 2], Snow.new(7, 72)), dice: Dice.new(u32(turn)) }
   })
 
