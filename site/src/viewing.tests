@@ -1,6 +1,7 @@
 // Helpers for the tests that look at the page's picture.
 import shading { Vec2, vec2 }
 import test_tabs { BrowserTab, TestColor, css, open_blank_tab, wait }
+import ./camera { Camera }
 import ./controls { Pace, Tool }
 import ./day
 import ./session { Session }
@@ -44,13 +45,19 @@ pub fn Viewing.play(edit self, tenths: Int, pace: Pace = :normal, draws: Bool = 
   }
 }
 
+// The place that the page takes a pointer to be at. It can differ in the last bit from the one that
+// was meant, and one shovelful on another cell is enough to put the twin out of step.
+fn as_pointed(at: Vec2) -> Vec2 {
+  Camera { width: 1280.0, height: 800.0 }.place_under(F64(at.x) * scale, F64(at.y) * scale)
+}
+
 // Clicks on a place with a tool. The page acts on that in its next frame.
 pub fn Viewing.use(edit self, tool: Tool, at: Vec2) {
   @tab.click(tool.label)
   @point_at(at)
   @tab.pointer_down()
   @tab.pointer_up()
-  @twin.press(tool, at)
+  @twin.press(tool, as_pointed(at))
 }
 
 // Holds a tool down at a place for some tenths of a second. Then it moves the pointer's ring out of
@@ -73,11 +80,11 @@ pub fn Viewing.hold(
 
   // The tool waits out the first frame, and letting go counts as a click.
   for tenth in 0..tenths {
-    if tenth > 0 { @twin.hold(tool, at, 0.1) }
+    if tenth > 0 { @twin.hold(tool, as_pointed(at), 0.1) }
     @twin.pass(0.1 * pace.speed, _ => {})
   }
 
-  @twin.press(tool, at)
+  @twin.press(tool, as_pointed(at))
   @play(1, pace: :paused, draws: draws)
 }
 
