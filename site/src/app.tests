@@ -108,10 +108,14 @@ test "grooves are blue and paths are dull by day, and at dusk the grooves, light
 
   expect brightness(view.color_at(vec2(160, 120))) < 150
 
-  // A lamp is lit, and so is the snow around it.
+  // A lamp is lit, and so is the snow around one.
   lamp = scenery.lamps()[4]
   expect brightness(view.color_at(lamp - vec2(0, 6.9))) > 220
-  expect view.color_at(lamp + vec2(-2, 0.5)).r > view.color_at(vec2(160, 120)).r + 40
+  pool = scenery.lamps()
+      .map(foot => foot + vec2(-2, 0.5))
+      .first_where(at => 30 < at.x < 290 and is_unhidden(at, view.world()))
+    else panic("there are children at every lamp")
+  expect view.color_at(pool).r > view.color_at(vec2(160, 120)).r + 40
 
   expect_lanterns(view)
   expect_moon_and_stars(view)
