@@ -13,7 +13,7 @@ import ./scenery
 import ./session { Session }
 import ./snow { Cell }
 import ./surface
-import ./viewing { Viewing, brightness, is_unhidden, spread }
+import ./viewing { Viewing, brightness, is_unhidden, spread, uncovered }
 import ./world { World }
 
 with test_tabs
@@ -108,13 +108,11 @@ test "grooves are blue and paths are dull by day, and at dusk the grooves, light
 
   expect brightness(view.color_at(vec2(160, 120))) < 150
 
-  // A lamp is lit, and so is the snow around one.
+  // A lamp is lit, and so is the snow around it.
   lamp = scenery.lamps()[4]
   expect brightness(view.color_at(lamp - vec2(0, 6.9))) > 220
-  pool = scenery.lamps()
-      .map(foot => foot + vec2(-2, 0.5))
-      .first_where(at => 30 < at.x < 290 and is_unhidden(at, view.world()))
-    else panic("there are children at every lamp")
+  beside = List.filled_by(10, k => lamp + vec2(F32(k % 2 * 2 - 1) * (2 + F32(k / 2) / 2), 0.5))
+  pool = uncovered(view, beside).first() else panic("there are children all around the lamp")
   expect view.color_at(pool).r > view.color_at(vec2(160, 120)).r + 40
 
   expect_lanterns(view)

@@ -5,21 +5,12 @@ import ./dice { Dice }
 import ./hill
 import ./scenery
 import ./snow { Cell }
-import ./viewing { Viewing, brightness, scale }
+import ./viewing { Viewing, brightness, scale, uncovered }
 import ./world { World, crossings }
 
 with test_tabs
 
 const bare_snow: Vec2 = vec2(145, 105)
-
-// The first few of some places that no child is drawn over. Reading a pixel is slow, so it's few.
-fn uncovered(view: Viewing, places: [Vec2]) -> List<Vec2> {
-  children = view.world().crowd.children
-  var found =
-    places.filter(at => children.all(child => (child.body.at - vec2(0, 0.8) - at).length() > 2.3))
-  found.truncate(3)
-  found
-}
 
 // Places that are close to one, with the closest first.
 fn around(center: Vec2) -> List<Vec2> {

@@ -119,6 +119,15 @@ pub fn is_unhidden(at: Vec2, world: World, except: Size? = none) -> Bool {
   world.crowd.children.all(child => child.number == except or (child.body.at - at).length() > 4.5)
 }
 
+// The first few of some places that no child is drawn over. Reading a pixel is slow, so it's few.
+pub fn uncovered(view: Viewing, places: [Vec2]) -> List<Vec2> {
+  children = view.world().crowd.children
+  var found =
+    places.filter(at => children.all(child => (child.body.at - vec2(0, 0.8) - at).length() > 2.3))
+  found.truncate(3)
+  found
+}
+
 // Some items that are spread evenly through a list, which has to have that many.
 pub fn spread<T: Copy>(items: [T], count: Size) -> List<T> {
   expect items.size >= count
