@@ -65,9 +65,9 @@ fn expect_spray(view: Viewing) {
 
 fn expect_lanterns(view: Viewing) {
   walkers = view.world().crowd.children.filter(child => {
-    child.activity is :climbing
+    child.activity is :climbing | :leaving | :fetching_cocoa
       and 30 < child.body.at.x < 290
-      and is_unhidden(child.body.at, view.world(), except: child.number)
+      and is_unhidden(child.body.at, view.world(), except: child.number, reach: 3.5)
   })
 
   for has_lantern in [true, false] {

@@ -115,8 +115,8 @@ pub fn Viewing.mean_brightness(self, places: [Vec2]) -> Int {
 }
 
 // Whether nobody but the child with this number is close enough to be drawn over a place.
-pub fn is_unhidden(at: Vec2, world: World, except: Size? = none) -> Bool {
-  world.crowd.children.all(child => child.number == except or (child.body.at - at).length() > 4.5)
+pub fn is_unhidden(at: Vec2, world: World, except: Size? = none, reach: F32 = 4.5) -> Bool {
+  world.crowd.children.all(child => child.number == except or (child.body.at - at).length() > reach)
 }
 
 // The first few of some places that no child is drawn over. Reading a pixel is slow, so it's few.
