@@ -6,6 +6,10 @@ pub fn run_for(edit world: World, seconds: F32) {
   for _ in 0..day.ticks(seconds) { world.step() }
 }
 
+pub fn run_until(edit world: World, time: Str) {
+  while day.clock(world.tick) != time { world.step() }
+}
+
 // The hill's face is without the top and the meadow, where everyone mills about.
 fn is_on_face(cell: snow.CellId) -> Bool {
   at = hill.center_of(cell)
