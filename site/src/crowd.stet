@@ -79,6 +79,10 @@ pub fn Crowd.act(
   claim carries_on(old @children, @children)
   claim ground.fallen == old ground.fallen and ground.heaped == old ground.heaped
   claim every index, now in @children { acts_fairly((old @children)[index], now) }
+  claim every index, now in @children {
+    rules.leaves_slow_line((old @children)[index], now, around.tick, around.paths.stand)
+  }
+
   claim if day.is_home_time(around.tick) {
     every child in @children { not child.is_seeking_ride() }
   }

@@ -50,6 +50,13 @@ pub fn act(edit child: Child, around: Surroundings, edit ground: Snow, edit dice
   }
 
   claim if child.activity is :queueing(_) { was.activity is :climbing | :queueing(_) }
+  claim rules.leaves_slow_line(was, child, around.tick, around.paths.stand)
+
+  // Whoever stays in line is in the same one, and keeps the time that gives them their place in it.
+  claim if was.activity is :queueing(_) and child.activity is :queueing(_) {
+    identical(child.activity, was.activity) and child.mind.choice == was.mind.choice
+  }
+
   claim if day.is_home_time(around.tick) { not child.is_seeking_ride() }
   claim if child.is_gone() { was.activity is :leaving | :gone }
 

@@ -1,6 +1,7 @@
 // Tests of how long children stand in line, on a whole hill.
 import shading { Vec2, vec2 }
 import ./day
+import ./dice { Dice }
 import ./runs
 import ./world { World, run_until }
 
@@ -56,4 +57,13 @@ test "with the stand just behind a start, its slow line stays short and nobody i
   }
 
   expect lengths.sum() < lengths.size * 10
+}
+
+test "wherever the stand is left among the starts, nobody who has somewhere else to go is stuck" {
+  set_time_limit(5m)
+  var world = World.new(3), dice = Dice.new(each(1, 2, 3, 4)), stopwatch = Stopwatch {}
+  for _ in 0..4 {
+    world.move_stand(runs.start(dice.below(run_count)) - vec2(0, 3) + dice.offset(6))
+    for _ in 0..day.ticks(70) { stopwatch.step(edit world) }
+  }
 }

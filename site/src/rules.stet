@@ -1,6 +1,7 @@
 // What may become of the children in one tick. These are only for claims, and never run.
 import shading { Vec2 }
 import ./child { Child }
+import ./day
 import ./mind { RunId, run_count }
 import ./runs
 
@@ -60,6 +61,30 @@ pub spec fn starts_are_clear(before: [Child], after: [Child], stand: Vec2) -> Bo
     if now.activity is :riding(ride) {
       has_clear_start(now, after, stand)
         or any was in before { was.number == now.number and was.is_riding_on(ride.run) }
+    }
+  }
+}
+
+// A child has been in one line for 30 seconds, and dares another run that the stand hasn't closed.
+pub spec fn has_waited_enough(child: Child, tick: Size, stand: Vec2) -> Bool {
+  child.activity is :queueing(since)
+    and tick - since >= 30 * day.ticks_per_second
+    and child.mind.choice is some(run)
+    and any other in 0..run_count {
+      other != run and child.mind.dares(other) and not runs.is_under_stand(other, stand)
+    }
+}
+
+// Such a child sets out for another open run, unless it's time to go home.
+pub spec fn leaves_slow_line(was: Child, now: Child, tick: Size, stand: Vec2) -> Bool {
+  if has_waited_enough(was, tick, stand) {
+    if day.is_home_time(tick) {
+      now.activity is :pondering(_)
+    } else {
+      now.activity is :climbing
+        and now.mind.choice is some(run)
+        and was.mind.choice != run
+        and not runs.is_under_stand(run, stand)
     }
   }
 }

@@ -100,6 +100,15 @@ pub fn World.step(edit self) {
     every child in @crowd.children { not child.is_seeking_ride() }
   }
 
+  // Nobody is kept in a line beyond 30 seconds, if they dare another run that's open.
+  claim every was in old @crowd.children {
+    every now in @crowd.children {
+      if now.number == was.number and rules.has_waited_enough(was, @tick, @paths.stand) {
+        now.activity is :climbing | :pondering(_)
+      }
+    }
+  }
+
   @tick += 1
   @revision += 1
   if @tick % ticks_between_routes == 0 { @paths.refresh(@snow) }
@@ -137,6 +146,12 @@ fn World.move_children(edit self) {
     now.number == was.number
       and now.sled == was.sled
       and (not now.is_gone() or was.activity is :leaving | :gone)
+  }
+
+  claim every index, was in old @crowd.children {
+    if rules.has_waited_enough(was, @tick, @paths.stand) {
+      @crowd.children[index].activity is :climbing | :pondering(_)
+    }
   }
 
   lines = Lines.of(@crowd.children)
