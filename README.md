@@ -48,6 +48,12 @@ How scary a ride looks, who sees it, that anyone does, and how fun, the wait and
 
 How much more ground counts as in the way, how much the stand covers, what counts as the head of the line, that children leave a closed run, and that the flags agree, are only tested. So it is that lines are served in order, and that nobody waits at a clear start. Those two are checked at each tick of whole days, with the stand and bumps at the starts.
 
+**A slow line puts children off, as a long one does** (lines.stet, habits.stet). They reckon a second for each child ahead, or as long as the line has now stood still. After 30 seconds in one line, a child who dares another open run leaves for one. Until they've had a ride, they only go back if they dare no other open run. One who dares no other goes on waiting. It's proved that:
+- No tick leaves a child in a line that they joined 30 seconds ago, if it found them daring another run that the stand hadn't closed. They set out for such a run, unless it's time to go home.
+- A child who stays in line keeps their run, and the time that gives them their place.
+
+That they get to the other run, that the rest go on waiting, and that a slow line stays short, are only tested.
+
 **Snow is pushed or packed in whole units without disappearing** (snow.stet). It's proved that:
 - The units on the hill always add up to those that have fallen, and no cell has fewer than none.
 - A push takes from one cell just what it gives to another, and packing keeps a cell's units.

@@ -47,7 +47,7 @@ pub type Activity =
   | gone
 
 // Children are numbered in the order that they arrive. After the tick `home_time`, they start up
-// the hill no more.
+// the hill no more. `shunned` is a run whose line they've given up on since their last ride.
 pub data Child {
   number: Size,
   sled: Sled,
@@ -57,6 +57,7 @@ pub data Child {
   activity: Activity = :pondering(0),
   rides: Size = 0,
   is_cold: Bool = false,
+  shunned: RunId? = none,
 }
 
 pub fn Child.is_riding(self) -> Bool { @activity is :riding(_) }

@@ -5,7 +5,7 @@ import ./day { tick_seconds }
 import ./dice { Dice }
 import ./hill
 import ./lines { Lines }
-import ./mind { Impression, RunId, run_count }
+import ./mind { Impression, Mind, RunId, run_count }
 import ./paths { Paths }
 import ./ride { swerve }
 import ./rules { ends_ride, nerve_has_cause }
@@ -63,7 +63,7 @@ pub fn act(edit child: Child, around: Surroundings, edit ground: Snow, edit dice
   match child.activity {
     :pondering(until) => ponder(edit child, until, around, edit dice)
     :climbing => climb(edit child, around, edit ground, edit dice)
-    :queueing(_) => queue(edit child, around, edit ground, edit dice)
+    :queueing(since) => queue(edit child, since, around, edit ground, edit dice)
     :riding(_) => return slide(edit child, around, edit ground, edit dice)
     :fallen(until) => tumble(edit child, until, around)
     :fetching_cocoa => fetch_cocoa(edit child, around, edit ground, edit dice)
@@ -99,19 +99,23 @@ fn ponder(edit child: Child, until: Size, around: Surroundings, edit dice: Dice)
   }
 }
 
-// A start that the cocoa stand is on may never clear, so a child would rather take any other run.
-const endless_wait: F32 = 1000
+// A child would rather take any other run than go back to a line that they've given up on. A start
+// that the cocoa stand is on may never clear, so that's worse still.
+const worst_bother = 9999
+const shunned_bother = 20_000
+const closed_bother = 40_000
 
 // What puts a child off each run: the wait, the climb, and a whim of their own.
 fn bothers(child: Child, around: Surroundings) -> List<Int> {
   at = child.body.at
   List.filled_by(run_count, run => {
-    in_line = F32(around.lines.ahead_of(run, child.number)) * 1.6
-    wait = in_line + if runs.is_under_stand(run, around.paths.stand) { endless_wait } else { 0 }
+    wait = around.lines.wait(run, child.number, around.tick) * 1.6
     along_top = if walk.is_on_top(at) { (runs.start(run).x - at.x).abs() } else { 0 }
     effort = max(around.paths.to_top(runs.bowl(run)).effort_from(at), along_top * 2)
     whim = random((child.number * run_count + run) * 7 + child.rides) * 22
-    (wait + effort * 0.16 + whim).to_int_clamped(0, 9999)
+    (wait + effort * 0.16 + whim).to_int_clamped(0, worst_bother)
+      + (if child.shunned == run { shunned_bother } else { 0 })
+      + (if runs.is_under_stand(run, around.paths.stand) { closed_bother } else { 0 })
   })
 }
 
@@ -140,10 +144,31 @@ fn climb(edit child: Child, around: Surroundings, edit ground: Snow, edit dice: 
   if (child.body.at - back_of_line).length() < 2 { child.activity = :queueing(around.tick) }
 }
 
-fn queue(edit child: Child, around: Surroundings, edit ground: Snow, edit dice: Dice) {
+// A child stands in one line for this many ticks at most, if they've anywhere else to go.
+const patience = 30 * day.ticks_per_second
+
+fn queue(edit child: Child, since: Size, around: Surroundings, edit ground: Snow, edit dice: Dice) {
+  if around.tick - since >= patience and can_go_elsewhere(child.mind, around) {
+    child.shunned = child.mind.choice
+    child.mind.choose(bothers(child, around))
+    child.activity = :climbing
+    return
+  }
+
   run = reconsider(edit child, around, edit dice) else return
   place = runs.place_in_line(run, around.lines.ahead_of(run, child.number))
   walk.settle_at(place, edit child.body, child.number, edit ground)
+}
+
+fn can_go_elsewhere(mind: Mind, around: Surroundings) -> Bool {
+  if mind.choice is none or day.is_home_time(around.tick) { return false }
+  for run in 0..run_count {
+    if mind.choice != run and mind.dares(run) and not runs.is_under_stand(run, around.paths.stand) {
+      return true
+    }
+  }
+
+  false
 }
 
 fn slide(edit child: Child, around: Surroundings, edit ground: Snow, edit dice: Dice) -> Finish? {
@@ -163,6 +188,7 @@ fn slide(edit child: Child, around: Surroundings, edit ground: Snow, edit dice: 
   impression = ride.impression(outcome == :spilled)
   child.mind.reflect(ride.run, impression)
   child.rides += 1
+  child.shunned = none
   if outcome == :spilled or dice.chance(0.45) { child.is_cold = true }
   until = around.tick + day.ticks(dice.between(1.2, 2.4))
   child.activity = if outcome == :spilled { :fallen(until) } else { :pondering(until) }

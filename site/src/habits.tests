@@ -17,10 +17,10 @@ fn child_at(at: Vec2, activity: Activity, nerve: Level = 50, number: Size = 0) -
 }
 
 // Lets a child act until something is true of them, with `others` standing in the lines.
-fn act_until(edit child: Child, others: [Child], is_done: fn(Child) -> Bool) {
+fn act_until(edit child: Child, others: [Child], is_done: fn(Child) -> Bool, seconds: F32 = 60) {
   var ground = Snow.new(12, 60), dice = Dice.new(1)
   (routes, lines) = (Paths.new(ground, stand), Lines.of(others))
-  for tick in 0..day.ticks(60) {
+  for tick in 0..day.ticks(seconds) {
     _ = act(edit child, Surroundings { paths: routes, lines, tick }, edit ground, edit dice)
     if is_done(child) { return }
   }
@@ -28,8 +28,9 @@ fn act_until(edit child: Child, others: [Child], is_done: fn(Child) -> Bool) {
   panic("the child never got there")
 }
 
-fn choice_at(at: Vec2, others: [Child]) -> RunId {
-  var child = child_at(at, :pondering(0))
+// The run that a child picks, `after` so many seconds.
+fn choice_at(at: Vec2, others: [Child], after: F32 = 0) -> RunId {
+  var child = child_at(at, :pondering(day.ticks(after)))
   act_until(edit child, others, now => now.activity is :climbing)
   child.mind.choice else panic("a climber has chosen")
 }
@@ -39,15 +40,62 @@ test "a child takes the shorter climb, when the runs all look alike" {
   expect runs.bowl(choice_at(vec2(310, 180), [])) == 3
 }
 
-test "a long line sends a child to another run" {
-  favorite = choice_at(vec2(10, 180), [])
-  line = List.filled_by(20, k => {
-    var other = child_at(runs.start(favorite), :queueing(0), number: k + 1)
-    other.mind.choose(List.filled_by(run_count, run => if run == favorite { 0 } else { 99 }))
+// Children who joined a line at the first tick.
+fn line_for(chosen: RunId, length: Size) -> List<Child> {
+  List.filled_by(length, k => {
+    var other = child_at(runs.start(chosen), :queueing(0), number: k + 1)
+    other.mind.choose(List.filled_by(run_count, run => if run == chosen { 0 } else { 99 }))
     other
   })
+}
 
-  expect choice_at(vec2(10, 180), line) != favorite
+test "a long line sends a child to another run" {
+  favorite = choice_at(vec2(10, 180), [])
+  expect choice_at(vec2(10, 180), line_for(favorite, 20)) != favorite
+}
+
+test "a short line sends a child to another run if it's standing still, but not if it's moving" {
+  at = vec2(10, 180)
+  favorite = choice_at(at, [])
+  line = line_for(favorite, 1)
+  rider = child_at(runs.start(favorite), :riding(Ride { run: favorite, seconds: 0.5 }), number: 9)
+  expect choice_at(at, line, after: 20) != favorite
+  expect choice_at(at, line + [rider], after: 20) == favorite
+}
+
+// This child is at the head of Foxtrot's line, and likes it far better than any other that they
+// dare.
+fn fan_of_foxtrot(dared: [RunId]) -> Child {
+  var child = child_at(runs.place_in_line(7, 0), :queueing(0))
+  child.mind = Mind.new(50, run => {
+    if run == 7 { return Belief { fright: 50, fun: 100 } }
+    Belief { fright: if dared.has(run) { 0 } else { 51 }, fun: 0 }
+  })
+
+  child.mind.choose(List.filled(run_count, 0))
+  child
+}
+
+test "a child who gives up on a line goes all the way to another, and can come back after a ride" {
+  var child = fan_of_foxtrot([19])
+  act_until(edit child, [], now => now.activity is :queueing(since) and since > 0, seconds: 90)
+  expect child.mind.choice == 19
+
+  child.activity = :riding(Ride { run: 19 })
+  act_until(edit child, [], now => now.activity is :climbing, seconds: 90)
+  expect child.rides == 1 and child.mind.choice == 7
+}
+
+test "a child goes on waiting if they dare no other run, or only one that the stand has closed" {
+  var child = fan_of_foxtrot(each(List<RunId>(), [8]))
+  var ground = Snow.new(12, 60)
+  var dice = Dice.new(1)
+  (routes, lines) = (Paths.new(ground, runs.start(8)), Lines.of([child]))
+  for tick in 0..day.ticks(90) {
+    _ = act(edit child, Surroundings { paths: routes, lines, tick }, edit ground, edit dice)
+  }
+
+  expect child.activity is :queueing(0) and child.mind.choice == 7
 }
 
 test "a mild ride makes a bold child bolder, and a wild one makes a timid child more careful" {

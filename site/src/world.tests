@@ -53,6 +53,23 @@ fn mean_nerve(world: World, bowl: hill.BowlId) -> Int {
   there.sum(child => child.mind.nerve) / there.size
 }
 
+test "an untouched hill has from 5,000 to 5,800 rides on each of its first two days" {
+  set_time_limit(5m)
+  var world = World.new(1)
+  for _ in 0..2 {
+    before = world.history.rides()
+    run_until(edit world, "17:20")
+    face = face_cells(world)
+    grooves = face.filter(cell => surface.slickness(cell) > 0.5)
+    expect grooves.size > face.size / 20
+      and grooves.count(cell => cell.tread > 200) < grooves.size / 100
+    expect face.count(cell => surface.roughness(cell) > 0.5) > face.size / 40
+
+    run_until(edit world, "8:00")
+    expect 5000 <= world.history.rides() - before <= 5800
+  }
+}
+
 // The number of whoever has waited longest in each line.
 fn heads_of_lines(world: World) -> List<Size?> {
   var heads = List<(Size, Size)?>.filled(run_count, none)
@@ -166,6 +183,23 @@ test "when the stand closes the two mildest runs all day, everyone still goes ho
 
   // Some dared no other run, and so waited.
   expect traffic[0].waits + traffic[1].waits > 500
+  expect world.crowd.children.is_empty()
+}
+
+test "those who dare only Duckling wait while the stand is on it, and ride it once that's moved" {
+  set_time_limit(5m)
+  (duckling, is_moved_back) = (2, each(false, true))
+  var world = World.new(1)
+  run_until(edit world, "11:20")
+  world.move_stand(vec2(55, 86))
+
+  // Watching the starts also checks that nobody sets off down a run that they don't dare.
+  closed = watch_starts(edit world, 110)[duckling]
+  expect day.clock(world.tick) == "15:00" and closed.departures == 0 and closed.waits > 500
+
+  if is_moved_back { world.move_stand(first_stand) }
+  later = departures(edit world, duckling, 165)
+  expect if is_moved_back { later > 50 } else { later == 0 }
   expect world.crowd.children.is_empty()
 }
 
