@@ -66,6 +66,10 @@ pub spec fn Child.is_riding_on(self, run: RunId) -> Bool {
   @activity is :riding(ride) and ride.run == run
 }
 
+pub spec fn Child.is_airborne(self) -> Bool { @activity is :riding(ride) and ride.is_airborne() }
+
+pub spec fn Child.is_on_foot(self) -> Bool { @activity is not :riding(_) | :fallen(_) }
+
 pub spec fn Child.is_seeking_ride(self) -> Bool { @activity is :climbing | :queueing(_) }
 
 pub fn Child.is_gone(self) -> Bool { @activity is :gone }

@@ -1,7 +1,8 @@
 // Tests of sleds that come at the cocoa stand.
-import shading { Vec2, vec2 }
+import shading { vec2 }
 import ./child { Child }
 import ./day
+import ./dice { Dice }
 import ./world { World, run_until }
 
 // The stand's floor is measured afresh here, and not by the rule that sleds go by.
@@ -51,4 +52,19 @@ test "with the stand on a run, no sled on the snow goes into it" {
   }
 
   expect spills >= 3
+}
+
+test "wherever the stand is dropped among the sleds, and with bumps above it, it's solid" {
+  set_time_limit(5m)
+  var world = World.new(2), dice = Dice.new(each(1, 2, 3)), spills = 0
+  run_until(edit world, "10:00")
+  for _ in 0..60 {
+    riders = world.crowd.children.filter(child => child.is_riding())
+    body = riders[dice.below(riders.size)].body
+    if dice.chance(0.3) { world.heap_snow(body.at, 1) }
+    world.move_stand(body.at + body.heading * dice.between(0, 14) + vec2(0, 3) + dice.offset(4))
+    for _ in 0..day.ticks(3) { spills += watch_stand(edit world) }
+  }
+
+  expect spills > 20
 }

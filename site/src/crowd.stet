@@ -80,7 +80,9 @@ pub fn Crowd.act(
   claim ground.fallen == old ground.fallen and ground.heaped == old ground.heaped
   claim every index, now in @children { acts_fairly((old @children)[index], now) }
   claim every index, now in @children {
-    rules.leaves_slow_line((old @children)[index], now, around.tick, around.paths.stand)
+    was = (old @children)[index]
+    rules.keeps_out(was, now, around.paths.stand)
+      and rules.leaves_slow_line(was, now, around.tick, around.paths.stand)
   }
 
   claim if day.is_home_time(around.tick) {

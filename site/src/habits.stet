@@ -50,6 +50,7 @@ pub fn act(edit child: Child, around: Surroundings, edit ground: Snow, edit dice
   }
 
   claim if child.activity is :queueing(_) { was.activity is :climbing | :queueing(_) }
+  claim rules.keeps_out(was, child, around.paths.stand)
   claim rules.leaves_slow_line(was, child, around.tick, around.paths.stand)
 
   // Whoever stays in line is in the same one, and keeps the time that gives them their place in it.

@@ -1,6 +1,7 @@
 // What may become of the children in one tick. These are only for claims, and never run.
 import shading { Vec2 }
 import ./child { Child }
+import ./cocoa_stand
 import ./day
 import ./mind { RunId, run_count }
 import ./runs
@@ -86,6 +87,19 @@ pub spec fn leaves_slow_line(was: Child, now: Child, tick: Size, stand: Vec2) ->
         and was.mind.choice != run
         and not runs.is_under_stand(run, stand)
     }
+  }
+}
+
+// Nobody rides or tumbles into the cocoa stand from outside, unless they're in the air throughout.
+pub spec fn keeps_out(was: Child, now: Child, stand: Vec2) -> Bool {
+  if cocoa_stand.covers(stand, now.body.at) and not cocoa_stand.covers(stand, was.body.at) {
+    (was.is_airborne() and now.is_airborne()) or (was.is_on_foot() and now.is_on_foot())
+  }
+}
+
+pub spec fn stand_is_solid(before: [Child], after: [Child], stand: Vec2) -> Bool {
+  every was in before {
+    every now in after { if now.number == was.number { keeps_out(was, now, stand) } }
   }
 }
 

@@ -40,6 +40,9 @@ pub type World {
   claim every method {
     rules.minds_have_causes(old @crowd.children, @crowd.children)
   }
+  claim every method {
+    rules.stand_is_solid(old @crowd.children, @crowd.children, @paths.stand)
+  }
   claim every method { @snow.fallen >= old @snow.fallen }
   claim every method except [heap_snow] { @snow.heaped == old @snow.heaped }
   // The picture only redraws the snow when the revision changes.
