@@ -54,6 +54,11 @@ How much more ground counts as in the way, how much the stand covers, what count
 
 That they get to the other run, that the rest go on waiting, and that a slow line stays short, are only tested.
 
+**The cocoa stand is solid to sleds** (cocoa_stand.stet). Its floor is 10 units wide and 6 deep. A rider who can't steer clear spills against it and bounces off, and that counts as any spill does. A sled that's in the air goes on, as does one that the stand is dropped on. It's proved that:
+- No tick or tool takes a child who is riding or tumbling from outside that floor to inside it, unless they're in the air both before and after.
+
+That a hit is a spill, that others see it, and that no sled cuts a corner between ticks, are only tested.
+
 **Snow is pushed or packed in whole units without disappearing** (snow.stet). It's proved that:
 - The units on the hill always add up to those that have fallen, and no cell has fewer than none.
 - A push takes from one cell just what it gives to another, and packing keeps a cell's units.

@@ -29,6 +29,9 @@ pub fn Body.advance(edit self) {
   if @at != wanted { @velocity *= 0.5 }
 }
 
+// Takes back a move that ran into a wall, and bounces off it.
+pub fn Body.rebound(edit self, from: Vec2) { (@at, @velocity) = (from, @velocity * -0.4) }
+
 // Where the foot that last came down landed.
 pub fn Body.footprint(self) -> Vec2 {
   @at + @heading.perpendicular() * (if shading.fract(@paces / 2) < 0.5 { 0.3 } else { -0.3 })

@@ -68,3 +68,22 @@ test "wherever the stand is dropped among the sleds, and with bumps above it, it
 
   expect spills > 20
 }
+
+test "those who see a spill against the stand learn from it, as from any other" {
+  set_time_limit(2m)
+  var world = World.new(1), before = List<Child>()
+  run_until(edit world, "11:20")
+  world.move_stand(vec2(195, 57))
+  loop {
+    before = world.crowd.children
+    if watch_stand(edit world) > 0 { break }
+  }
+
+  // The stand is just below Dragon, which now looks less fun.
+  put_off = before.count(was => {
+    index = world.crowd.find(was.number) else return false
+    world.crowd.children[index].mind.beliefs[12].fun < was.mind.beliefs[12].fun - 10
+  })
+
+  expect put_off > 50
+}

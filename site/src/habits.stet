@@ -1,6 +1,7 @@
 // What a child does from one tick to the next: ponder, climb, queue, ride, warm up and go home.
 import shading { Vec2, direction, random, vec2 }
 import ./child { Child }
+import ./cocoa_stand
 import ./day { tick_seconds }
 import ./dice { Dice }
 import ./hill
@@ -180,7 +181,7 @@ fn slide(edit child: Child, around: Surroundings, edit ground: Snow, edit dice: 
     for pine in scenery.lone_pines { swerve(edit child.body, pine.at, 2.5) }
   }
 
-  outcome = ride.slide(edit child.body, child.sled.kind, edit ground, edit dice)
+  outcome = ride.slide(edit child.body, child.sled.kind, around.paths.stand, edit ground, edit dice)
   if outcome == :sliding {
     child.activity = :riding(ride)
     return none
@@ -198,7 +199,12 @@ fn slide(edit child: Child, around: Surroundings, edit ground: Snow, edit dice: 
 
 fn tumble(edit child: Child, until: Size, around: Surroundings) {
   child.body.velocity *= 0.9
+  (from, heading) = (child.body.at, child.body.heading)
   child.body.advance()
+  if cocoa_stand.is_hit(around.paths.stand, from, child.body.at) { child.body.rebound(from) }
+
+  // A child who bounces off the stand doesn't turn round, which would swing their sled into it.
+  child.body.heading = heading
   if around.tick >= until { child.activity = :pondering(around.tick) }
 }
 

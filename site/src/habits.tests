@@ -1,4 +1,6 @@
 import ./child { Activity, Body, Sled }
+import ./cocoa_stand { is_inside }
+import ./draw/kid { Kid }
 import ./mind { Belief, Level, Mind }
 import ./ride { Ride }
 
@@ -133,4 +135,32 @@ test "a child who is still in line at dark goes home, though their turn hasn't c
   }
 
   expect child.is_gone()
+}
+
+test "a sled that's sent at the stand from any side spills there, and its rider stays outside" {
+  (offset, way) = each(
+    (vec2(0, -8), vec2(0, 1)),
+    (vec2(0, 2), vec2(0, -1)),
+    (vec2(-7, -3), vec2(1, 0)),
+    (vec2(7, -3), vec2(-1, 0)),
+  )
+
+  var child = child_at(stand + offset, :riding(Ride { run: 4, seconds: 5 }))
+  (child.body.velocity, child.body.heading) = (way * each(F32(8), 22), way)
+  act_until(edit child, [], now => not now.is_riding())
+  expect child.activity is :fallen(_) and (child.body.at - stand - offset).length() <= 2.1
+  expect child.mind.nerve == 38 and child.rides == 1
+
+  act_until(edit child, [], now => now.activity is :pondering(_))
+  expect child.body.velocity.length() < 0.1 and child.sled.owner == child.number
+  for at in [child.body.at, child.body.at + Kid.of(child).sled_place()] {
+    expect not is_inside(at, stand)
+  }
+}
+
+test "a child who spills just above the stand tumbles against it, and not into it" {
+  var child = child_at(stand - vec2(0, 7), :fallen(day.ticks(2)))
+  child.body.velocity = vec2(0, 20)
+  act_until(edit child, [], now => now.activity is :pondering(_))
+  expect child.body.at.y < stand.y - 6
 }

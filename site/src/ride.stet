@@ -1,6 +1,7 @@
 // One ride down the hill. Gravity and the grooves do most of the steering.
 import shading { Vec2, direction, mix, saturate, sin, smoothstep, vec2 }
 import ./child { Body, SledKind }
+import ./cocoa_stand
 import ./day { tick_seconds }
 import ./dice { Dice }
 import ./hill
@@ -44,11 +45,12 @@ spec fn builds_no_bump(before: Snow, after: Snow) -> Bool {
   }
 }
 
-// Moves the sled on by one tick.
+// Moves the sled on by one tick. `stand` is where the cocoa stand is.
 pub fn Ride.slide(
   edit self,
   edit body: Body,
   kind: SledKind,
+  stand: Vec2,
   edit ground: Snow,
   edit dice: Dice,
 ) -> Outcome {
@@ -57,6 +59,11 @@ pub fn Ride.slide(
 
   // A ride only ends on the snow.
   claim result == :sliding or not @is_airborne()
+
+  // Only a sled that's in the air throughout gets into the stand.
+  claim if cocoa_stand.covers(stand, body.at) and not cocoa_stand.covers(stand, old body.at) {
+    old @is_airborne() and @is_airborne()
+  }
 
   if @seconds == 0 {
     body.velocity = direction(1.57 + dice.between(-0.9, 0.9)) * 5.5
@@ -68,14 +75,27 @@ pub fn Ride.slide(
     carve(body, edit ground, edit dice)
   }
 
+  from = body.at
   body.advance()
   speed = body.velocity.length()
   @seconds += tick_seconds
   @distance += speed * tick_seconds
   @top_speed = max(@top_speed, speed)
 
-  jolt = @follow_surface(surface.depth_at(ground, body.at))
+  // A sled that hits the stand never reaches the snow beyond its wall, so that can't throw it up.
+  hits = cocoa_stand.is_hit(stand, from, body.at)
+  jolt = if hits and not @is_airborne() {
+    0
+  } else {
+    @follow_surface(surface.depth_at(ground, body.at))
+  }
+
   if @is_airborne() { return :sliding }
+  if hits {
+    body.rebound(from)
+    return :spilled
+  }
+
   if dice.chance(spill_risk(jolt, speed, ground.cells[hill.cell_at(body.at)])) { return :spilled }
   if speed < 1.2 or @seconds > longest_ride { :stopped } else { :sliding }
 }

@@ -2,12 +2,15 @@ import ./mind { run_count }
 import ./runs
 import ./shovel
 
+// No run comes near the stand here.
+const far_stand: Vec2 = vec2(12, 92)
+
 data Finished { ride: Ride, end: Vec2, outcome: Outcome }
 
 fn ride_from(start: Body, ride: Ride, edit ground: Snow, seed: u32) -> Finished {
   var body = start, so_far = ride, dice = Dice.new(seed)
   loop {
-    outcome = so_far.slide(edit body, :toboggan, edit ground, edit dice)
+    outcome = so_far.slide(edit body, :toboggan, far_stand, edit ground, edit dice)
     if outcome != :sliding { return Finished { ride: so_far, end: body.at, outcome } }
   }
 }
@@ -115,6 +118,16 @@ test "boot prints don't spill a sled that's flying over them" {
   for _ in 0..500 {
     var body = Body { at: vec2(100, 120), velocity: vec2(0, 20) }
     var ride = Ride { run: 7, altitude: 5, air: 3, seconds: 5 }
-    expect ride.slide(edit body, :toboggan, edit ground, edit dice) == :sliding
+    expect ride.slide(edit body, :toboggan, far_stand, edit ground, edit dice) == :sliding
+  }
+}
+
+test "a sled goes on through the stand if it's in the air, or if the stand was dropped on it" {
+  var ground = Snow.new(0, 60), dice = Dice.new(1)
+  (y, air) = each((F32(113.5), F32(6)), (115, 0))
+  var body = Body { at: vec2(120, y), velocity: vec2(0, 20) }
+  var ride = Ride { run: 7, altitude: 1.8 + air, air, seconds: 5 }
+  while body.at.y < 121 {
+    expect ride.slide(edit body, :toboggan, vec2(120, 120), edit ground, edit dice) == :sliding
   }
 }

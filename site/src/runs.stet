@@ -1,6 +1,7 @@
 // The runs' starts, along the brow of the hill. A run is only a place to push off from. Where it
 // goes from there is up to the slope, and to the grooves that earlier sleds have left.
 import shading { Vec2, vec2 }
+import ./cocoa_stand
 import ./hill { BowlId }
 import ./mind { RunId, run_count }
 
@@ -33,11 +34,10 @@ pub fn is_in_the_way(run: RunId, at: Vec2) -> Bool {
   offset.x.abs() <= 3 and -0.4 <= offset.y <= 5.5
 }
 
-// Whether any of that patch is under the cocoa stand, whose floor is 10 wide and reaches 6 back
-// from its place.
+// Whether any of that patch is under the cocoa stand.
 pub fn is_under_stand(run: RunId, stand: Vec2) -> Bool {
   offset = stand - start(run)
-  offset.x.abs() <= 8 and -0.4 <= offset.y <= 11.5
+  offset.x.abs() <= 3 + cocoa_stand.half_width and -0.4 <= offset.y <= 5.5 + cocoa_stand.depth
 }
 
 // The build works this out, since the prover can't follow the hill's curves.
