@@ -99,7 +99,9 @@ pub spec fn keeps_out(was: Child, now: Child, stand: Vec2) -> Bool {
 
 pub spec fn stand_is_solid(before: [Child], after: [Child], stand: Vec2) -> Bool {
   every was in before {
-    every now in after { if now.number == was.number { keeps_out(was, now, stand) } }
+    every now in after {
+      if now.number == was.number { keeps_out(was, now, stand) }
+    }
   }
 }
 
