@@ -135,3 +135,13 @@ pub fn spread<T: Copy>(items: [T], count: Size) -> List<T> {
 }
 
 pub fn brightness(color: TestColor) -> Int { (color.r + color.g + color.b) / 3 }
+
+// How far a color is from gray, in levels of 255.
+pub fn chroma(color: TestColor) -> Int {
+  max(color.r, max(color.g, color.b)) - min(color.r, min(color.g, color.b))
+}
+
+// The most that two colors differ by in red, green or blue.
+pub fn difference(a: TestColor, b: TestColor) -> Int {
+  max((a.r - b.r).abs(), max((a.g - b.g).abs(), (a.b - b.b).abs()))
+}
