@@ -82,6 +82,8 @@ That the heaped snow stays where sleds feel the bump is only tested, and for cro
 
 All of how a bump looks is only tested. bumps.tests measures mounds in the picture on grooves, stairways, bare snow and a drift, from morning to the next dawn, and looks for false ones on an untouched hill. The outline is measured only on bare snow by day. Children are drawn over a mound, so a thick crowd can cover part of one.
 
+**The grooves look like shining ice at every hour** (draw/ground.stet). They're blue by day, gold at dusk and blue again at night. In between, one color spreads through the other with a fringe of rose, so they're never gray. This is only tested, in the picture at every ten minutes from 11:00 to 18:00, and on the CPU at every minute.
+
 **Later children inherit the grooves and stairways** (world.tests). This is only tested. The slope leads any crowd much the same way, so the test takes two hills and looks just where their tracks differ. Newcomers at dusk spend over 3 times as long on their own hill's grooves as where the other's would be, and the next morning's children over 1.35 times. For stairways it's over twice, both times. On hills that are given new snow overnight, it's under 1.2, taking 24 mornings together. These figures are for one pair of hills, and vary with the pair.
 
 It's proved that a ride never ends in the air. Nothing else is proved about motion, routes or the picture. Tests play whole days, and check that grooves and stairways form and stay apart, that bold and careful children end up on different runs, and that everyone gets home even if the viewer meddles. Others open the page on a GPU, and look for the children, sleds, tracks, grooves, paths, flags, spray, lanterns, moon, stars, scenery and each tool's work where a second copy of the world says that they should be. The moon and stars are looked for at dusk, and the rest of the night, with its falling flakes, is tested by running the picture's code on the CPU. The picture tests run on a software GPU, so the frame rate on a real one hasn't been measured.

@@ -1,6 +1,6 @@
 // The snow itself.
 import shading {
-  Rgb, Rgba, Vec2, Vec3, floor, fract, noise, rgb, saturate, sin, smoothstep, sqrt, vec2,
+  Rgb, Rgba, Vec2, Vec3, floor, fract, mix, noise, rgb, saturate, sin, smoothstep, sqrt, vec2,
 }
 import ../hill
 import ./light { Light }
@@ -26,11 +26,13 @@ pub fn color_of(spot: Spot, light: Light, blur: F32) -> Rgb {
     stairs(at, marks.y, exposure, light) + lamplight * 0.7,
     smoothstep(0.15, 0.8, patch.roughness),
   )
+  sheen = noise(vec2(at.x * 0.05, at.y * 0.06 - light.seconds * 0.12) + patch.slope * 1.5)
+  mirrored = reflection(sheen, light)
   icy = worn.mix(
-    ice(at, patch, marks.x, light) * (1 - shade * 0.35) + lamplight,
+    ice(mirrored, sheen, patch, marks.x, light) * (1 - shade * 0.35) + lamplight,
     smoothstep(0, 0.85, sqrt(patch.slickness) * 0.4 + patch.slickness * 0.7),
   )
-  icy + light.palette.ice * (patch.nearby_slickness * light.darkness * 0.14)
+  icy + mirrored * (patch.nearby_slickness * light.darkness * 0.14)
 }
 
 // Trodden snow is dull. On the slope, it's kicked into steps.
@@ -41,11 +43,18 @@ fn stairs(at: Vec2, print: F32, exposure: F32, light: Light) -> Rgb {
   rgb(0.82, 0.75, 0.71) * light.on(exposure * (1 - riser * 0.7)) * (1 - print * 0.2 - riser * 0.12)
 }
 
+// Blue and gold would mix to gray. So the gold spreads out from where the sheen is brightest, and
+// it meets the blue in a fringe of rose.
+fn reflection(sheen: F32, light: Light) -> Rgb {
+  share = smoothstep(-0.12, 0.12, sheen - mix(1.12, -0.12, light.palette.gilding))
+  rose = rgb(1.7, 0.2, 1.55)
+  light.palette.blue_ice.mix(rose, share).mix(rose.mix(light.palette.gold_ice, share), share)
+}
+
 // Polished snow mirrors the sky, and bands of brighter light slide slowly along it.
-fn ice(at: Vec2, patch: Patch, scratch: F32, light: Light) -> Rgb {
-  sheen = noise(vec2(at.x * 0.05, at.y * 0.06 - light.seconds * 0.12) + patch.slope * 1.5)
+fn ice(mirrored: Rgb, sheen: F32, patch: Patch, scratch: F32, light: Light) -> Rgb {
   gleam = smoothstep(0.5, 0.95, sheen) * smoothstep(0.4, 1, patch.slickness)
-  body = light.palette.ice.mix(light.palette.horizon, 0.22 - patch.slickness * 0.2)
+  body = mirrored.mix(light.palette.horizon, 0.22 - patch.slickness * 0.2)
   body * (0.4 + patch.slickness * 0.2 + scratch * 0.55)
     + (light.palette.horizon + body) * (gleam * (0.2 + scratch * 0.6))
 }

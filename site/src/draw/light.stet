@@ -1,9 +1,19 @@
 // The light at each hour. Everything is colored by it, which makes the parts look like one place.
 import shading { Rgb, Vec2, Vec3, rgb, saturate, smoothstep, srgb, tanh, vec2, vec3 }
 
-// `direct` comes from the sun or the moon, and `ambient` from the whole sky. `ice` is what polished
-// snow reflects.
-pub data Palette { direct: Rgb, ambient: Rgb, zenith: Rgb, horizon: Rgb, ice: Rgb }
+// `direct` comes from the sun or the moon, and `ambient` from the whole sky. Polished snow reflects
+// `blue_ice` in some places and `gold_ice` in others, and `gilding` is the gold's share, from 0
+// to 1.
+pub data Palette {
+  direct: Rgb,
+  ambient: Rgb,
+  zenith: Rgb,
+  horizon: Rgb,
+  blue_ice: Rgb,
+  gold_ice: Rgb,
+  gilding: F32,
+}
+
 pub Palette is vector
 
 const dawn = Palette {
@@ -11,7 +21,9 @@ const dawn = Palette {
   ambient: rgb(0.3, 0.4, 0.66),
   zenith: srgb(0x6f8fd0),
   horizon: srgb(0xffd2b0),
-  ice: rgb(0.2, 0.52, 1.15),
+  blue_ice: rgb(0.2, 0.52, 1.15),
+  gold_ice: rgb(1.45, 0.72, 0.22),
+  gilding: 0,
 }
 
 const noon = Palette {
@@ -19,7 +31,9 @@ const noon = Palette {
   ambient: rgb(0.33, 0.46, 0.72),
   zenith: srgb(0x4f9be6),
   horizon: srgb(0xcfe8fa),
-  ice: rgb(0.13, 0.58, 1.2),
+  blue_ice: rgb(0.13, 0.58, 1.2),
+  gold_ice: rgb(1.45, 0.72, 0.22),
+  gilding: 0,
 }
 
 const sunset = Palette {
@@ -27,7 +41,9 @@ const sunset = Palette {
   ambient: rgb(0.11, 0.15, 0.36),
   zenith: srgb(0x4f5aa8),
   horizon: srgb(0xffb070),
-  ice: rgb(1.45, 0.72, 0.22),
+  blue_ice: rgb(0.13, 0.58, 1.2),
+  gold_ice: rgb(1.45, 0.72, 0.22),
+  gilding: 1,
 }
 
 const dusk = Palette {
@@ -35,7 +51,9 @@ const dusk = Palette {
   ambient: rgb(0.04, 0.06, 0.18),
   zenith: srgb(0x1f2562),
   horizon: srgb(0xe8767c),
-  ice: rgb(1.25, 0.55, 0.22),
+  blue_ice: rgb(0.15, 0.55, 1),
+  gold_ice: rgb(1.25, 0.55, 0.22),
+  gilding: 1,
 }
 
 const night = Palette {
@@ -43,7 +61,9 @@ const night = Palette {
   ambient: rgb(0.02, 0.035, 0.1),
   zenith: srgb(0x070c26),
   horizon: srgb(0x24376a),
-  ice: rgb(0.22, 0.62, 0.85),
+  blue_ice: rgb(0.22, 0.62, 0.85),
+  gold_ice: rgb(1.25, 0.55, 0.22),
+  gilding: 0,
 }
 
 const palettes: [(F32, Palette); _] = [
