@@ -4,7 +4,7 @@ import ../viewing { brightness, chroma, difference }
 import ./light { develop }
 
 // What the screen shows at a place, out of any shade or lamplight.
-fn shown(at: Vec2, slickness: F32, roughness: F32, light: Light) -> TestColor {
+pub fn shown(at: Vec2, slickness: F32, roughness: F32, light: Light) -> TestColor {
   patch = Patch { slope: Vec2.zero(), slickness, roughness, nearby_slickness: slickness }
   spot = Spot { at, patch, marks: Vec2.zero(), lighting: rgba(0, 0, 0, 0) }
   color = develop(color_of(spot, light, 0.25)).to_srgb() * 255
