@@ -70,3 +70,45 @@ test "three flurries leave a swell with a light bank and a dark one, by day, dus
 
   expect banks.filter(((light, dark)) => light < 10 or dark > -15) == []
 }
+
+// The places from which sleds will be thrown, and spill as they land, in the next so many seconds.
+fn spilling_jumps(take world: World, seconds: F32) -> List<Vec2> {
+  var takeoffs = Map<Size, Vec2>(), found = List<Vec2>()
+  for _ in 0..day.ticks(seconds) {
+    world.step()
+    flying = replace(edit takeoffs, Map())
+    for child in world.crowd.children {
+      takeoff = flying.get(child.number)
+      if child.activity is :riding(ride) and ride.is_airborne() {
+        takeoffs[child.number] = takeoff else child.body.at
+      } else if child.activity is :fallen(_) and takeoff is some(at) {
+        found.push(at)
+      }
+    }
+  }
+
+  found
+}
+
+// Whether a good part of the snow around a place is plainly lighter or darker than level snow.
+fn has_relief(view: Viewing, at: Vec2) -> Bool {
+  List
+      .filled_by(12, k => at + direction(F32(k) * 2.4) * (5 + F32(k) * 1.5))
+      .filter_map(place => lightening(view, place))
+      .count(levels => levels.abs() > 12)
+    >= 3
+}
+
+test "wherever flurries are sent, the snow that then throws sleds can be seen" {
+  set_time_limit(40m)
+  var view = Viewing.open(), dice = Dice.new(1)
+  for bowl, time in ["10:00", "12:00", "14:00", "16:30"] {
+    view.play_until(time, draws: false)
+    target = vec2(hill.bowl_center(bowl), 120) + dice.offset(12)
+    view.send_flurries(target, 3 + dice.below(6))
+    view.play(12, pace: :fast)
+
+    jumps = spilling_jumps(view.world(), 40).filter(at => (at - target).length() < 35)
+    expect spread(jumps, 3).filter(at => not has_relief(view, at)) == []
+  }
+}
