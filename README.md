@@ -8,7 +8,7 @@ A coat shows its wearer's nerve, from blue for careful to red for bold. A start'
 |-|-|-|
 | 1 | Look | Pick a child to follow, and see how scary each run looks to them. Drag to look around. |
 | 2 | Bump | Click for a small bump, or hold for a big one. Sleds jump, swerve or spill, and those who see it think again. |
-| 3 | Flurry | Send a cloud to bury the tracks. |
+| 3 | Flurry | Send a cloud to bury the tracks. A few in one place leave a drift, which throws sleds. |
 | 4 | Cocoa | Move the stand, and watch new paths wear in. Cocoa makes a child braver, and they stay longer. Put on a start, it closes that run. |
 | 5, 6, 7 | | Pause, play, or hurry at five times the speed. |
 
@@ -20,7 +20,6 @@ Scroll or pinch to zoom. With the focus on the picture, the arrows, + and - move
 
 ## Open questions
 
-- **Should a deep drift show, or be smoothed away?** Today it looks level, so that it's never taken for a bump, but sleds feel its banks. After Flurry has been held on a run for 15 seconds, two thirds of the sleds there fly and a quarter spill, with nothing to see. Drifts could be shaded, or could spread out until sleds don't feel them.
 - **Should a bump close a start that it's built on?** Today children push off from it and ride over it, as they would lower down. It could close the start as the stand does, but it would then never wear away.
 - **Should sleds hit things?** Today they pass through children, as about one ride in eight does. They steer around the lone pines and the stand, but one or two a minute go through a stand that's put on a run. A hit could be a spill.
 - **Should the hill outlast a reload?** Today nothing is saved, so a reload begins the first day again.
@@ -71,7 +70,7 @@ That sleds and boots do leave their marks, and where, is only tested. So it is t
 
 **Every sled stays with exactly one child** (crowd.stet). It's proved that each child on the hill has the sled that they brought, that no two have the same one, and that those on the hill and those who have gone home add up to all who came. No tick or tool changes a child's sled, or takes away a child who wasn't on their way home. A sled has no place of its own, so even a spill can't leave one behind. That it's drawn on its child's rope is only tested.
 
-**A bump that the viewer has built can be seen, and no other snow looks like one** (snow.stet, draw/mounds.stet). A bump stands as a mound of clean snow with an outline, a lit side and a shadow, on any surface and at any hour. It takes no polish or steps in the picture, though sleds still feel them. A pine or the stand fades while there's a bump behind it. Each cell counts the snow that was heaped there, and mounds are drawn from that count alone. A drift from flurries looks level however deep it is, though sleds feel its banks. It's proved that:
+**A bump that the viewer has built can be seen, and no other snow looks like one** (snow.stet, draw/mounds.stet). A bump stands as a mound of clean snow with an outline, a lit side and a shadow, on any surface and at any hour. It takes no polish or steps in the picture, though sleds still feel them. A pine or the stand fades while there's a bump behind it. Each cell counts the snow that was heaped there, and mounds are drawn from that count alone. It's proved that:
 - A new hill has no heaped snow, and no tick or other tool changes the total of it.
 - Each unit that's shoveled onto a cell counts as heaped there, so the shovel raises no cell by more than it counts.
 - No cell counts more heaped snow than it has. A push carries no more of it than the snow that it moves, and the weather carries none.
@@ -81,6 +80,10 @@ That sleds and boots do leave their marks, and where, is only tested. So it is t
 That the heaped snow stays where sleds feel the bump is only tested, and for crowded bumps it's only nearly so. The shovel digs a trench, which can reach the ground, and a mound's shape takes no account of that. So a mound's edge can lie below the untouched snow, while it stands above the trench. Of the pairs of nearby cells where one has over 15 heaped units more than the other, tests ask that a sled feels at least 95% the same way round. They try a ringed bump, piles of bumps and a day of meddling. Others wear bumps down with thousands of rides, and check that each cell's snow rises with its count.
 
 All of how a bump looks is only tested. bumps.tests measures mounds in the picture on grooves, stairways, bare snow and a drift, from morning to the next dawn, and looks for false ones on an untouched hill. The outline is measured only on bare snow by day. Children are drawn over a mound, so a thick crowd can cover part of one.
+
+**A drift can be seen** (draw/drifts.stet). It's a broad, soft swell, lighter on the bank that faces the light and darker on the other, and plainer the deeper it is. One flurry's is faint, and that of three is plain. It has no outline, casts no shadow, and takes grooves and steps. It's shaded from the slope of all the snow that isn't heaped, so the shovel's trench shows faintly too.
+
+This is only tested. swells.tests looks in the picture for both banks by day, dusk and night, and for something to see at places where drifts throw sleds. The lack of an outline and a shadow is measured only by day. On the CPU, tests try drifts of many depths, places and directions, and find none on a hill that's untouched for a week.
 
 **The grooves look like shining ice at every hour** (draw/ground.stet). They're blue by day, gold at dusk and blue again at night. In between, one color spreads through the other with a fringe of rose, so they're never gray. This is only tested, in the picture at every ten minutes from 11:00 to 18:00, and on the CPU at every minute.
 

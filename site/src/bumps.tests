@@ -5,7 +5,8 @@ import ./dice { Dice }
 import ./hill
 import ./scenery
 import ./snow { Cell }
-import ./viewing { Viewing, brightness, scale, uncovered }
+import ./swells { bank, lightening, shaded, sunny }
+import ./viewing { Viewing, brightness, is_unhidden, scale, uncovered }
 import ./world { World, crossings }
 
 with test_tabs
@@ -253,28 +254,44 @@ test "no groove, crossing or stairway of an untouched hill looks like a mound" {
   }
 }
 
-test "a deep drift from many flurries has no mound's shading, and a bump on top of it does" {
+// Whether no child is in the way of looking for an outline from a place.
+fn is_line_clear(view: Viewing, from: Vec2) -> Bool {
+  [F32(1), 5, 9].all(up => is_unhidden(from - vec2(0, up), view.world()))
+}
+
+test "a deep drift and a bump on top of it both show, and only the bump has an outline and a shadow" {
   set_time_limit(25m)
   var view = Viewing.open()
-  view.hold(:flurry, vec2(200, 178), 120, pace: :fast, draws: false)
-  view.play(20, pace: :fast)
-  (top, cells) = (vec2(205, 179), view.world().snow.cells)
-  expect cells[hill.cell_at(top)].units() > 500
 
-  // This goes across the drift and down both of its banks, on snow that has no tracks.
-  levels = List
-    .filled_by(28, k => around(top + vec2(F32(k) * 2 - 27, 3)))
-    .map(
-      places => places.filter(
-        at => cells[hill.cell_at(at)].tread + cells[hill.cell_at(at)].polish < 150
-      )
-    )
-    .filter_map(places => typical(view, places, brightness))
-    .sorted()
-  expect levels.size >= 20 and levels[levels.size - 1] - levels[0] < 35
+  // Hurried, the flurries last for 30 and 60 seconds.
+  (tenths, least_units, bump_tenths) = each((60, 400, 10), (120, 500, 1))
+  view.hold(:flurry, vec2(200, 178), tenths, pace: :fast, draws: false)
+  view.play(20, pace: :fast, draws: false)
+  top = vec2(205, 179)
+  expect view.world().snow.cells[hill.cell_at(top)].units() > least_units
 
-  view.hold(:bump, top, 1)
+  // These lines go up across the crest and the rim, where sleds keep coming to rest.
+  crest = [F32(-2), 0].map(across => top + vec2(across, 0))
+  rim = List.filled_by(9, k => top + vec2(F32(k) * 4 - 16, -12))
+  while not (crest.all(at => is_line_clear(view, at)) and rim.any(at => is_line_clear(view, at))) {
+    view.play(1, pace: :fast, draws: false)
+  }
+
+  view.play(1, pace: :paused)
+  expect not (crest + rim).any(at => is_line_clear(view, at) and crosses_outline(view, at))
+  level = surroundings(view, top).map(brightness)
+
+  view.hold(:bump, top, bump_tenths)
   expect_mounds(view, [top])
+  expect crest.all(at => crosses_outline(view, at))
+
+  // These are on the two outer rings, on the side that's away from the sun.
+  shadowed = surroundings(view, top).map(brightness)
+  expect [13, 14, 25, 26].any(k => shadowed[k] + 30 < level[k])
+  expect bank(view, top, sunny) >= 10 and bank(view, top, shaded) <= -40
+
+  // If the drift cast a shadow, it would lie on the level snow beyond the dark bank.
+  expect (lightening(view, top + direction(shaded) * 43) else 99).abs() < 8
 }
 
 test "a bump shows through the pines and the cocoa stand that are in front of it" {

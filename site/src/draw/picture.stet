@@ -6,6 +6,7 @@ import shading { Camera2d, Rgb, Rgba, Vec2, black, smoothstep, transparent, whit
 import ../day
 import ../hill
 import ../world { World }
+import ./drifts { Drifts }
 import ./figures { Figure }
 import ./flakes { Flake }
 import ./ground { Spot }
@@ -20,10 +21,11 @@ import ./tracks { Tracks }
 // Animations start over after this long, before their seconds become too coarse for an F32.
 const ticks_in_animation = day.ticks_per_day * 50
 
-// What the GPU keeps from one frame to the next. `revision` is the one of the snow that the map
-// and the mounds show.
+// What the GPU keeps from one frame to the next. `revision` is the one of the snow that the map,
+// the drifts and the mounds show.
 pub type Picture {
   map: SnowMap,
+  drifts: Drifts,
   mounds: Mounds,
   tracks: Tracks,
   fixtures: List<Figure>,
@@ -31,7 +33,13 @@ pub type Picture {
 }
 
 pub fn Picture.new() -> Picture {
-  Picture { map: SnowMap(), mounds: Mounds(), tracks: Tracks(), fixtures: figures.fixtures() }
+  Picture {
+    map: SnowMap(),
+    drifts: Drifts(),
+    mounds: Mounds(),
+    tracks: Tracks(),
+    fixtures: figures.fixtures(),
+  }
 }
 
 // Call this after each tick, so that no track is missed between frames.
@@ -48,6 +56,7 @@ pub fn Picture.draw(
 ) {
   if replace(edit @revision, world.revision) != world.revision {
     @map.update(world.snow)
+    @drifts.update(world.snow)
     @mounds.update(world.snow)
   }
 
@@ -58,6 +67,7 @@ pub fn Picture.draw(
   standing = figures.gather(world, @fixtures, ahead, camera)
   layers = Layers {
     map: @map,
+    drifts: @drifts,
     mounds: @mounds,
     marks: @tracks.texture,
     lighting: draw_lighting(
@@ -100,6 +110,7 @@ fn draw_lighting(edit frame: g.Frame, camera: Camera2d, splashes: List<Splash>) 
 // What the last pass reads. `blur` is the width of a pixel.
 data Layers {
   map: SnowMap,
+  drifts: Drifts,
   mounds: Mounds,
   marks: g.Texture,
   lighting: g.Texture,
@@ -119,7 +130,8 @@ fn Layers.landscape(self, pixel: g.Fragment) -> Rgb {
   var color = black
   if coverage < 1 { color += sky.color_at(at, @light, @blur) * (1 - coverage) }
   if coverage > 0 {
-    color += ground.color_of(spot, @light, @blur) * @mounds.shadow_at(at, @light) * coverage
+    relief = @drifts.tint_at(at, @light) * @mounds.shadow_at(at, @light)
+    color += ground.color_of(spot, @light, @blur) * relief * coverage
   }
 
   @mounds.paint_over(color, spot, @light, @blur)

@@ -77,7 +77,7 @@ pub fn SnowMap.at(self, at: Vec2) -> Patch {
   here = @smoothed.sample(uv_of(at)) * within(at)
   nearby = @smoothed.sample(uv_of(at), mip_level: 2.4) * within(at)
   Patch {
-    // Ruts are drawn in relief. The long banks of a deep drift aren't, or it would pass for a bump.
+    // Ruts are drawn in sharp relief. A drift's banks aren't, or they would give it an outline.
     slope: here.rg() * smoothstep(0.13, 0.06, nearby.rg().length()),
     slickness: here.b,
     roughness: here.a,
