@@ -20,9 +20,13 @@ Scroll or pinch to zoom. With the focus on the picture, the arrows, + and - move
 
 ## Open questions
 
-- **Should a bump close a start that it's built on?** Today children push off from it and ride over it, as they would lower down. It could close the start as the stand does, but it would then never wear away.
-- **Should sleds hit things?** Today they pass through children, as about one ride in eight does. They steer around the lone pines and the stand, but one or two a minute go through a stand that's put on a run. A hit could be a spill.
-- **Should the hill outlast a reload?** Today nothing is saved, so a reload begins the first day again.
+- **Should the stand be solid to children on foot too?** Today it stops those who ride or tumble. Walkers mostly go around it, but some cut through with their sleds in tow, and a line stands inside it if it's put just behind a start. To stop that, lines would have to bend around it.
+
+## Limits
+
+- Sleds pass through children. They steer around the lone pines, but nothing stops them there.
+- A sled that's in the air goes on through the cocoa stand, as does one that the stand is dropped on.
+- Nothing is saved, so a reload begins the first day again.
 
 ## The rules, and what's proved
 
@@ -38,7 +42,7 @@ A claim about "any tick or tool" is on every method of `World`, including any th
 
 How scary a ride looks, who sees it, that anyone does, and how fun, the wait and the climb add up to appeal are only tested.
 
-**A child waits while the start is visibly blocked** (crowd.stet), by a child or by the cocoa stand. Those who dare another run go there when the stand closes theirs. It's proved that:
+**A child waits while the start is visibly blocked** (crowd.stet), by a child or by the cocoa stand. Those who dare another run go there when the stand closes theirs. A bump closes no start, since it's there to be ridden. It's proved that:
 - A push-off succeeds exactly when the child is at the head of the line for their chosen run, and neither a child nor the stand is in the way. The ride is on that run, and they believe that it's within their nerve.
 - Arriving, moving and watching never begin a ride.
 - After any tick or tool, a child who has just begun a ride is on that run's start, and neither the stand nor anyone else is in the way of it.
@@ -53,7 +57,7 @@ How much more ground counts as in the way, how much the stand covers, what count
 
 That they get to the other run, that the rest go on waiting, and that a slow line stays short, are only tested.
 
-**The cocoa stand is solid to sleds** (cocoa_stand.stet). Its floor is 10 units wide and 6 deep. A rider who can't steer clear spills against it and bounces off, and that counts as any spill does. A sled that's in the air goes on, as does one that the stand is dropped on. It's proved that:
+**The cocoa stand is solid to sleds** (cocoa_stand.stet). Its floor is 10 units wide and 6 deep. A rider who can't steer clear spills against it and bounces off, and that counts as any spill does. It's proved that:
 - No tick or tool takes a child who is riding or tumbling from outside that floor to inside it, unless they're in the air both before and after.
 
 That a hit is a spill, that others see it, and that no sled cuts a corner between ticks, are only tested.

@@ -1,4 +1,6 @@
+import shading { Camera2d }
 import ./child { Child }
+import ./draw/figures
 import ./runs
 import ./surface
 
@@ -152,6 +154,23 @@ test "with the stand behind a start or a bump on it, its line waits its turn and
 
   expect traffic[cocoa].waits_for_sippers > 100
   expect world.crowd.children.is_empty()
+}
+
+test "a bump closes no start, and its flag is green whenever nobody is in the way" {
+  set_time_limit(2m)
+  var world = World.new(1), rides = 0
+  run_until(edit world, "11:20")
+  world.heap_snow(vec2(195, 45), 2)
+  (dragon, whole_hill) = (12, Camera2d { top_left: Vec2.zero(), size: vec2(320, 200) })
+  for _ in 0..day.ticks(60) {
+    rides += departures(edit world, dragon, tick_seconds)
+    flag =
+      figures.gather(world, [], 0, whole_hill).first_where(figure => figure.at == runs.flag(dragon))
+    is_taken = world.crowd.children.any(child => runs.is_in_the_way(dragon, child.body.at))
+    expect flag?.shape is some(:flag(is_red)) and is_red == is_taken
+  }
+
+  expect rides > 5
 }
 
 // The number of rides that begin on a run in so many seconds.
