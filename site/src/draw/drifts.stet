@@ -23,49 +23,58 @@ pub type Drifts { banks: g.Texture }
 pub fn Drifts.new() -> Drifts { Drifts { banks: g.create_writable_texture(columns, rows) } }
 
 pub fn Drifts.update(self, ground: Snow) {
-  banks = gpu.Buffer.of(banks_of(ground))
-  @banks.fill((x, y) => {
-    bank = banks.items()[y * columns + x]
-    rgba(bank.x, bank.y, 0, 0)
-  })
+  banks = banks_of(ground)
+  @banks.fill((x, y) => rgba(banks.at(x, y).x, banks.at(x, y).y, 0, 0))
 }
 
-fn banks_of(ground: Snow) -> List<Vec2> {
-  var units = List.filled(columns * rows, 0)
-  for id, cell in ground.cells {
-    square = id / snow.columns / square_size * columns + id % snow.columns / square_size
-    units[square] += cell.units() - cell.heaped
-  }
-
-  slopes = List.filled_by(units.size, square => {
-    across = units[beside(square, 1, 0)] - units[beside(square, -1, 0)]
-    down = units[beside(square, 0, 1)] - units[beside(square, 0, -1)]
-    vec2(F32(across), F32(down)) / F32(square_size * square_size * square_size * 2)
+fn banks_of(ground: Snow) -> g.Grid<Vec2> {
+  depths = gpu.Buffer.of(List.filled_by(columns * rows, square => mean_unheaped(ground, square)))
+  var slopes = g.Grid.filled(columns, rows, Vec2.zero())
+  slopes.update((x, y, edit slope) => {
+    across = depth_at(depths, x + 1, y) - depth_at(depths, x - 1, y)
+    down = depth_at(depths, x, y + 1) - depth_at(depths, x, y - 1)
+    slope = vec2(across, down) / F32(square_size * 2)
   })
 
-  banks = blurred(slopes).map(slope => {
-    excess = max(slope.length() - least_slope, 0)
-    slope.normalize_or_zero() * (excess / (excess + 0.5))
+  var banks = blurred(slopes)
+  banks.update((_, _, edit bank) => {
+    excess = max(bank.length() - least_slope, 0)
+    bank = bank.normalize_or_zero() * (excess / (excess + 0.5))
   })
 
   // Blurring again leaves even the deepest drift with no edge and a round crest.
   blurred(blurred(banks))
 }
 
-// The square that's so far across and down from another, or the last one before the hill's edge.
-fn beside(square: Size, across: Int, down: Int) -> Size {
-  (square / columns + down).clamp(0, rows - 1) * columns
-    + (square % columns + across).clamp(0, columns - 1)
+// This runs on the CPU for each frame, and a browser adds floats far faster than it does Ints.
+fn mean_unheaped(ground: Snow, square: Size) -> F32 {
+  first = (square / columns * snow.columns + square % columns) * square_size
+  var units = 0.0
+  for row in 0..square_size {
+    for column in 0..square_size {
+      cell = ground.cells[first + row * snow.columns + column]
+      units += F64(cell.loose) + F64(cell.packed) - F64(cell.heaped)
+    }
+  }
+
+  F32(units) / F32(square_size * square_size)
 }
 
-fn blurred(squares: [Vec2]) -> List<Vec2> {
-  across = List.filled_by(squares.size, square => {
-    (squares[beside(square, -1, 0)] + squares[square] * 2 + squares[beside(square, 1, 0)]) / 4
+fn depth_at(depths: gpu.Buffer<F32>, x: Int, y: Int) -> F32 {
+  depths.items()[y.clamp(0, rows - 1) * columns + x.clamp(0, columns - 1)]
+}
+
+fn blurred(sharp: g.Grid<Vec2>) -> g.Grid<Vec2> {
+  var soft = g.Grid.filled(columns, rows, Vec2.zero())
+  soft.update((x, y, edit sum) => {
+    for down in -1..=1 {
+      for across in -1..=1 {
+        sum += sharp.at(x + across, y + down) * (F32((2 - across.abs()) * (2 - down.abs())) / 16)
+      }
+    }
   })
 
-  List.filled_by(squares.size, square => {
-    (across[beside(square, 0, -1)] + across[square] * 2 + across[beside(square, 0, 1)]) / 4
-  })
+  soft
 }
 
 // What a drift multiplies the ground's color by, whether that's fresh snow, ice or steps. One at

@@ -19,9 +19,15 @@ fn drifted(places: [Vec2], flurries: Size) -> Snow {
   ground
 }
 
+// The bank on each square, row by row.
+fn all_banks(ground: Snow) -> List<Vec2> {
+  banks = banks_of(ground)
+  List.filled_by(columns * rows, square => banks.at(square % columns, square / columns))
+}
+
 // How much the light on each square is multiplied by.
 fn gains(ground: Snow, hour: F32) -> List<F32> {
-  banks_of(ground).map(bank => tint(bank, Light.new(hour, 0)).g)
+  all_banks(ground).map(bank => tint(bank, Light.new(hour, 0)).g)
 }
 
 fn square_at(at: Vec2) -> Size {
@@ -65,9 +71,9 @@ test "a long ridge shows beside its middle, whichever way it runs" {
 
 test "even the deepest drift has no edge, and leaves the snow well beyond its foot alone" {
   set_time_limit(2m)
-  banks = banks_of(drifted([vec2(155, 100)], 100))
-  for square, bank in banks {
-    for next in [beside(square, 1, 0), beside(square, 0, 1)] {
+  banks = all_banks(drifted([vec2(155, 100)], 100))
+  for square, bank in banks[..banks.size - columns] {
+    for next in [square + 1, square + columns] {
       expect (bank.length() - banks[next].length()).abs() < 0.5
     }
   }
@@ -83,7 +89,7 @@ test "no drift is drawn on an untouched hill, all week" {
   for _ in 0..7 {
     for time in ["11:00", "14:00", "18:00", "2:40"] {
       run_until(edit world, time)
-      expect banks_of(world.snow).all(bank => bank == Vec2.zero())
+      expect all_banks(world.snow).all(bank => bank == Vec2.zero())
     }
   }
 }
