@@ -16,7 +16,7 @@ Scroll or pinch to zoom. With the focus on the picture, the arrows, + and - move
 
     stet run     # serves it at http://127.0.0.1:8080, for a browser that has WebGPU
     stet prove   # proves the claims
-    stet test    # runs the tests, of which those that look at the picture take about a quarter of an hour
+    stet test    # runs the tests, of which those that look at the picture take about twenty minutes
 
 ## Open questions
 
@@ -52,15 +52,15 @@ How scary a ride looks, who sees it, that anyone does, and how fun, the wait and
 How much more ground counts as in the way, how much the stand covers, what counts as the head of the line, that children leave a closed run, and that the flags agree, are only tested. So it is that lines are served in order, and that nobody waits at a clear start. Those two are checked at each tick of whole days, with the stand and bumps at the starts.
 
 **A slow line puts children off, as a long one does** (lines.stet, habits.stet). They reckon a second for each child ahead, or as long as the line has now stood still. After 30 seconds in one line, a child who dares another open run leaves for one. Until they've had a ride, they only go back if they dare no other open run. One who dares no other goes on waiting. It's proved that:
-- No tick leaves a child in a line that they joined 30 seconds ago, if it found them daring another run that the stand hadn't closed. They set out for such a run, unless it's time to go home.
+- A child who has been in one line for 30 seconds, and dares another run that the stand hasn't closed, leaves it in the next tick. They set out for such a run, unless it's time to go home.
 - A child who stays in line keeps their run, and the time that gives them their place.
 
-That they get to the other run, that the rest go on waiting, and that a slow line stays short, are only tested.
+That they get to the other run without turning back, that the rest go on waiting, and that a slow line stays short, are only tested.
 
 **The cocoa stand is solid to sleds** (cocoa_stand.stet). Its floor is 10 units wide and 6 deep. A rider who can't steer clear spills against it and bounces off, and that counts as any spill does. It's proved that:
 - No tick or tool takes a child who is riding or tumbling from outside that floor to inside it, unless they're in the air both before and after.
 
-That a hit is a spill, that others see it, and that no sled cuts a corner between ticks, are only tested.
+The floor's size, that a hit is a spill, that others see it, and that no sled cuts a corner between ticks, are only tested.
 
 **Snow is pushed or packed in whole units without disappearing** (snow.stet). It's proved that:
 - The units on the hill always add up to those that have fallen, and no cell has fewer than none.
@@ -83,7 +83,7 @@ That sleds and boots do leave their marks, and where, is only tested. So it is t
 
 That the heaped snow stays where sleds feel the bump is only tested, and for crowded bumps it's only nearly so. The shovel digs a trench, which can reach the ground, and a mound's shape takes no account of that. So a mound's edge can lie below the untouched snow, while it stands above the trench. Of the pairs of nearby cells where one has over 15 heaped units more than the other, tests ask that a sled feels at least 95% the same way round. They try a ringed bump, piles of bumps and a day of meddling. Others wear bumps down with thousands of rides, and check that each cell's snow rises with its count.
 
-All of how a bump looks is only tested. bumps.tests measures mounds in the picture on grooves, stairways, bare snow and a drift, from morning to the next dawn, and looks for false ones on an untouched hill. The outline is measured only on bare snow by day. Children are drawn over a mound, so a thick crowd can cover part of one.
+All of how a bump looks is only tested. bumps.tests measures mounds in the picture on grooves, stairways, bare snow and a drift, from morning to the next dawn, and looks for false ones on an untouched hill. The outline is measured only by day, on bare snow and on a drift. Children are drawn over a mound, so a thick crowd can cover part of one.
 
 **A drift can be seen** (draw/drifts.stet). It's a broad, soft swell, lighter on the bank that faces the light and darker on the other, and plainer the deeper it is. One flurry's is faint, and that of three is plain. It has no outline, casts no shadow, and takes grooves and steps. It's shaded from the slope of all the snow that isn't heaped, so the shovel's trench shows faintly too.
 
@@ -93,7 +93,7 @@ This is only tested. swells.tests looks in the picture for both banks by day, du
 
 **Later children inherit the grooves and stairways** (world.tests). This is only tested. The slope leads any crowd much the same way, so the test takes two hills and looks just where their tracks differ. Newcomers at dusk spend over 3 times as long on their own hill's grooves as where the other's would be, and the next morning's children over 1.35 times. For stairways it's over twice, both times. On hills that are given new snow overnight, it's under 1.2, taking 24 mornings together. These figures are for one pair of hills, and vary with the pair.
 
-It's proved that a ride never ends in the air. Nothing else is proved about motion, routes or the picture. Tests play whole days, and check that grooves and stairways form and stay apart, that bold and careful children end up on different runs, and that everyone gets home even if the viewer meddles. Others open the page on a GPU, and look for the children, sleds, tracks, grooves, paths, flags, spray, lanterns, moon, stars, scenery and each tool's work where a second copy of the world says that they should be. The moon and stars are looked for at dusk, and the rest of the night, with its falling flakes, is tested by running the picture's code on the CPU. The picture tests run on a software GPU, so the frame rate on a real one hasn't been measured.
+It's proved that a ride never ends in the air. Apart from that and the stand, nothing is proved about motion, routes or the picture. Tests play whole days, and check that grooves and stairways form and stay apart, that bold and careful children end up on different runs, and that everyone gets home even if the viewer meddles. Others open the page on a GPU, and look for the children, sleds, tracks, grooves, paths, flags, spray, lanterns, moon, stars, scenery and each tool's work where a second copy of the world says that they should be. The moon and stars are looked for at dusk, and the rest of the night, with its falling flakes, is tested by running the picture's code on the CPU. The picture tests run on a software GPU, so the frame rate on a real one hasn't been measured.
 
 ## The code
 
