@@ -85,7 +85,7 @@ That the heaped snow stays where sleds feel the bump is only tested, and for cro
 
 All of how a bump looks is only tested. bumps.tests measures mounds in the picture on grooves, stairways, bare snow and a drift, from morning to the next dawn, and looks for false ones on an untouched hill. The outline is measured only by day, on bare snow and on a drift. Children are drawn over a mound, so a thick crowd can cover part of one.
 
-**A drift can be seen** (draw/drifts.stet). It's a broad, soft swell, lighter on the bank that faces the light and darker on the other, and plainer the deeper it is. One flurry's is faint, and that of three is plain. It has no outline, casts no shadow, and takes grooves and steps. It's shaded from the slope of all the snow that isn't heaped, so the shovel's trench shows faintly too.
+**A drift can be seen** (draw/drifts.stet). It's a broad, soft swell, lighter on the bank that faces the light and darker on the other, and plainer the deeper it is. One flurry's is faint, and that of three is plain. It has no outline, casts no shadow, and takes grooves and steps. It's shaded from the slope of all the snow that isn't heaped, so the shovel's trench shows faintly too. So does the snow that sleds shift, after two or three weeks of days.
 
 This is only tested. swells.tests looks in the picture for both banks by day, dusk and night, and for something to see at places where drifts throw sleds. The lack of an outline and a shadow is measured only by day. On the CPU, tests try drifts of many depths, places and directions, and find none on a hill that's untouched for a week.
 
