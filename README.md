@@ -18,19 +18,39 @@ Scroll or pinch to zoom. With the focus on the picture, the arrows, + and - move
     stet prove   # proves the claims
     stet test    # runs the tests, of which those that look at the picture take about twenty minutes
 
-## Open questions
+## Keeping a hill
 
-- **Should the stand be solid to children on foot too?** Today it stops those who ride or tumble. Walkers mostly go around it, but some cut through with their sleds in tow, and a line stands inside it if it's put just behind a start. To stop that, lines would have to bend around it.
+The hill saves itself in the browser: every 5 seconds while it's changing, half a second after a pause or the last use of a tool, and when the tab is hidden. Opening the page goes on from the last save, and no time passes while it's closed. A paused hill opens paused, and any other opens playing. The view, the tool and the followed child begin afresh.
+
+| Hill menu | |
+|-|-|
+| New hill | Begins Day 1 on fresh snow, with a different crowd each time. |
+| Download | Gives a file of the hill at that moment, such as `hill-day-3.hill`. |
+| Open | Takes such a file, from any browser, and shows it paused. |
+
+New hill and Open ask first, naming the day that would be lost, and the hill stands still until they're answered. Once agreed, the new hill is saved at once.
+
+- **A file is refused,** before any question, if it's damaged, isn't a hill, or holds a hill that the rules don't allow. If the browser's own save is like that, the page says so and begins Day 1.
+- **If the browser won't save,** a notice says so until a save succeeds. The hill plays on, Download still works, and the last good save stays.
+- **If the browser won't hand over its save,** that may still be a good one. So a fresh hill plays unsaved, until the viewer agrees to replace the save or it turns out that there's no good one.
+- **With two tabs,** the one opened last keeps the hill. The other stands still, saves nothing, and offers only Download and "Go on here". That takes up the latest save and stops the other tab in turn. If there's no save to take up, it goes on with the hill that it has.
 
 ## Limits
 
 - Sleds pass through children. They steer around the lone pines, but nothing stops them there.
 - A sled that's in the air goes on through the cocoa stand, as does one that the stand is dropped on.
-- Nothing is saved, so a reload begins the first day again.
+- The stand doesn't stop children on foot. Most go around it, but some cut through with their sleds in tow, and a line stands inside it if it's put just behind a start.
+- If a tab saves in the same instant that another takes over, the other may go on from the save before that one, and then replace it.
 
 ## The rules, and what's proved
 
 A claim about "any tick or tool" is on every method of `World`, including any that's added later. rules.stet has those that are about the children. No proof says that a call doesn't panic.
+
+**A reopened hill is the very hill that was saved,** and goes on just as it would have.
+
+**Whatever is opened keeps the rules.** The snow adds up, every sled has exactly one child, and nobody is bound for a run that they believe is beyond their nerve.
+
+**A good save is only replaced by a later one of the same hill,** unless the viewer has agreed.
 
 **A child never chooses a run that they believe is beyond their nerve** (mind.stet). It's proved that:
 - At every moment, a child's chosen run looks no scarier to them than their nerve allows. So one who sees a bad ride on it backs out.
@@ -89,7 +109,7 @@ All of how a bump looks is only tested. bumps.tests measures mounds in the pictu
 
 This is only tested. swells.tests looks in the picture for both banks by day, dusk and night, and for something to see at places where drifts throw sleds. The lack of an outline and a shadow is measured only by day. On the CPU, tests try drifts of many depths, places and directions, and find none on a hill that's untouched for a week.
 
-**The grooves look like shining ice at every hour** (draw/ground.stet). They're blue by day, gold at dusk and blue again at night. In between, one color spreads through the other with a fringe of rose, so they're never gray. This is only tested, in the picture at every ten minutes from 11:00 to 18:00, and on the CPU at every minute.
+**The grooves look like shining ice at every hour** (draw/ground.stet). They're blue by day, gold at dusk and blue again at night. In between, the color changes gently over the whole hill, by way of a soft tint. They're never gray, blotchy or hot pink. This is only tested, in the picture at every ten minutes from 11:00 to 18:00, and on the CPU at every minute.
 
 **Later children inherit the grooves and stairways** (world.tests). This is only tested. The slope leads any crowd much the same way, so the test takes two hills and looks just where their tracks differ. Newcomers at dusk spend over 3 times as long on their own hill's grooves as where the other's would be, and the next morning's children over 1.35 times. For stairways it's over twice, both times. On hills that are given new snow overnight, it's under 1.2, taking 24 mornings together. These figures are for one pair of hills, and vary with the pair.
 
