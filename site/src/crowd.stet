@@ -1,5 +1,6 @@
 // Everyone on the hill. Other modules can only change a Crowd through these methods, so the rules
 // here hold whatever they do.
+import bytes { Bytes }
 import shading { Vec2 }
 import ./child { Body, Child, Sled, SledKind }
 import ./day
@@ -19,6 +20,7 @@ pub type Crowd {
 }
   // Each child has the sled that they brought, and no two children have the same one.
   claim every child in @children { child.sled.owner == child.number and child.number < @arrived }
+  // allow(slow-guard): a hill has about 1,200 children, and files are read off the page's thread.
   claim every later in 0..@children.size {
     every earlier in 0..later { @children[earlier].sled.owner < @children[later].sled.owner }
   }
@@ -28,6 +30,8 @@ pub type Crowd {
   }
   // Every sled that was ever brought is here with its child, or has gone home with them.
   claim @children.size + @gone_home == @arrived
+
+pub Crowd is Bytes
 
 pub fn Crowd.new() -> Crowd { Crowd {} }
 

@@ -1,8 +1,10 @@
 // Random numbers that a seed repeats. These only take 32-bit arithmetic, which a browser does far
 // faster than the 64 bits that std's generator needs.
+import bytes { Bytes }
 import shading
 
 pub type Dice { state: u32 }
+pub Dice is Bytes
 
 pub fn Dice.new(seed: u32) -> Dice { Dice { state: seed *% 0x9e37_79b9 } }
 

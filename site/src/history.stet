@@ -1,10 +1,12 @@
 // Who first rode each run, and how often it has been ridden.
+import bytes { Bytes }
 import ./mind { RunId, run_count }
 
 // `pioneer` is the number of the child who set off first, and `rides` counts those that have ended.
 pub data Story { pioneer: Size, rides: Size }
 
 pub type History { stories: List<Story?> } where stories.size == run_count
+pub History is Bytes
 
 pub fn History.new() -> History { History { stories: List.filled(run_count, none) } }
 

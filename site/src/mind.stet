@@ -1,5 +1,6 @@
 // What a child dares, what they believe about each run, and which one they've chosen. Other modules
 // can only change a Mind through these methods, so the rule here holds whatever they do.
+import bytes { Bytes }
 
 pub const run_count = 20
 pub type RunId = Int where 0 <= it < run_count
@@ -20,6 +21,8 @@ pub type Mind {
 } where beliefs.size == run_count
   // A child's choice is never a run that they believe is beyond their nerve.
   claim if @choice is some(run) { @beliefs[run].fright <= @nerve }
+
+pub Mind is Bytes
 
 pub fn Mind.new(nerve: Level, guess: fn(RunId) -> Belief) -> Mind {
   claim result.nerve == nerve and result.choice is none

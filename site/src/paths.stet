@@ -1,4 +1,5 @@
 // The routes that everyone shares, which follow the snow as it changes.
+import bytes { Bytes }
 import shading { Vec2, vec2 }
 import ./hill { BowlId }
 import ./route { Route }
@@ -16,6 +17,8 @@ pub type Paths {
   pub readonly stand: Vec2,
   turn: Size = 0,
 } where to_tops.size == hill.bowl_count
+
+pub Paths is Bytes
 
 pub fn Paths.new(ground: Snow, stand: Vec2) -> Paths {
   terrain = route.survey_terrain()

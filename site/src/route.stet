@@ -1,5 +1,6 @@
 // The easiest way to walk somewhere. Trodden snow is easy, deep snow is hard and ice is worse, so
 // walkers follow each other's prints and keep off the runs. That's how stairways come about.
+import bytes { Bytes }
 import shading { Vec2, mix, sqrt, vec2 }
 import ./hill
 import ./runs
@@ -64,6 +65,7 @@ fn center_of(square: Size) -> Vec2 {
 
 // `remaining` has the effort from each square to the goal.
 pub type Route { remaining: List<F32> } where remaining.size == square_count
+pub Route is Bytes
 
 pub fn Route.new(efforts: [F32], is_goal: fn(Vec2) -> Bool) -> Route {
   require efforts.size == square_count

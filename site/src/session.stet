@@ -1,4 +1,5 @@
 // A world with someone watching it. This turns their time and their touches into the world's ticks.
+import bytes { Bytes }
 import shading { Vec2, vec2 }
 import ./child { Child }
 import ./controls { Tool }
@@ -10,6 +11,7 @@ const head_start: F32 = 4
 
 // `unspent` is the seconds that have passed since the last tick.
 pub type Session { pub readonly world: World, pub readonly unspent: F32 }
+pub Session is Bytes
 
 pub fn Session.new(seed: u32) -> Session {
   Session { world: World.new(seed), unspent: head_start + tick_seconds / 2 }

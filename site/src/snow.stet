@@ -1,5 +1,6 @@
 // The snow on the hill, counted in whole units on a grid of cells. Other modules can only change it
 // through these methods, so the rules here hold whatever they do.
+import bytes { Bytes }
 
 pub const columns = 320
 pub const rows = 200
@@ -28,6 +29,8 @@ pub type Snow {
   claim @cells.sum(cell => cell.heaped) == @heaped
   // No cell counts more heaped snow than it has, so a mound is never drawn from snow that has gone.
   claim every cell in @cells { cell.heaped <= cell.loose + cell.packed }
+
+pub Snow is Bytes
 
 // An even blanket of loose snow, on top of older snow that's packed.
 pub fn Snow.new(loose: u8, packed: u8) -> Snow {

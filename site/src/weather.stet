@@ -1,4 +1,5 @@
 // Falling snow, and what time does to the snow that's lying.
+import bytes { Bytes }
 import math { tau }
 import shading { Vec2, direction, smoothstep, vec2 }
 import ./day { tick_seconds }
@@ -24,6 +25,7 @@ pub fn Flurry.strength(self) -> F32 {
 pub fn snowfall(hour: F32) -> F32 { smoothstep(22, 24, hour) * smoothstep(31, 28, hour) }
 
 pub type Weather { pub readonly flurries: List<Flurry> = [] }
+pub Weather is Bytes
 
 pub fn Weather.new() -> Weather { Weather {} }
 

@@ -1,4 +1,5 @@
 // The whole hill, as it moves on from one tick to the next. Nothing here needs a GPU.
+import bytes { Bytes }
 import shading { Vec2, vec2 }
 import ./arrivals
 import ./crowd { Crowd }
@@ -47,6 +48,8 @@ pub type World {
   claim every method except [heap_snow] { @snow.heaped == old @snow.heaped }
   // The picture only redraws the snow when the revision changes.
   claim every pub method { identical(@snow, old @snow) or @revision > old @revision }
+
+pub World is Bytes
 
 // The day begins with some children already at the top, and others on their way up.
 pub fn World.new(seed: u32) -> World {
