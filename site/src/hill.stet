@@ -56,6 +56,9 @@ pub fn confine(at: Vec2) -> Vec2 {
   vec2(x, min(max(at.y, skyline(x) + 1), height - 1))
 }
 
+// Whether someone could stand at a place, give or take a unit. It's false if that isn't a number.
+pub fn is_on_hill(at: Vec2) -> Bool { (confine(at) - at).length() <= 1 }
+
 pub fn has_cell_at(at: Vec2) -> Bool { 0 <= at.x < width and 0 <= at.y < height }
 
 // The cell of snow that's nearest to a place.

@@ -2,7 +2,10 @@
 // checksum and then the hill.
 import bytes { Bytes }
 import crc
+import ./hill
 import ./session { Session }
+import ./soundness { is_sound }
+import ./world { World }
 
 const signature = "The Hill Remembers\n"
 const header_size = signature.size + 4
@@ -22,18 +25,36 @@ fn sealed(body: [u8]) -> List<u8> {
   file
 }
 
-// The reader tests each type's claims, so what it returns keeps the rules that the hill is proved
-// to.
 pub fn read(file: [u8]) -> Save fails Flaw {
+  claim if succeeds { keeps_the_rules(result.session.world) }
+
   if not file.starts_with(signature) { fail Flaw.not_a_hill }
   checksum = file.le32(signature.size) else fail Flaw.damaged
   body = file[header_size..]
   if crc.crc32(0, body) != checksum { fail Flaw.damaged }
-  bytes.try_decode<Save>(body) else fail Flaw.against_the_rules
+
+  // Decoding tests each type's claims.
+  save = bytes.try_decode<Save>(body) else fail Flaw.against_the_rules
+  if not is_sound(save.session) { fail Flaw.against_the_rules }
+  save
+}
+
+// The snow adds up, each sled has one child, and each child is on the hill and dares their run.
+spec fn keeps_the_rules(world: World) -> Bool {
+  children = world.crowd.children
+  world.snow.cells.sum(cell => cell.loose + cell.packed) == world.snow.fallen
+    and every index, child in children {
+      child.sled.owner == child.number
+        and (every other in 0..index { children[other].sled.owner != child.sled.owner })
+        and hill.is_on_hill(child.body.at)
+        and (if child.mind.choice is some(run) {
+          child.mind.beliefs[run].fright <= child.mind.nerve
+        })
+        and (if child.activity is :riding(ride) { child.mind.choice == ride.run })
+    }
 }
 
 // A reopened hill is the very hill that was saved, down to the last bit of each number.
 pub proof fn reopens(save: Save) {
-  claim read(write(save)) succeeds
-  claim identical(read(write(save)), save)
+  claim if is_sound(save.session) { read(write(save)) returns back and identical(back, save) }
 }

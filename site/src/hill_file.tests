@@ -2,11 +2,14 @@ import shading { vec2 }
 import ./day
 import ./world { World }
 
-fn file_of(session: Session) -> List<u8> { write(Save { session, is_paused: false }) }
+pub fn file_of(session: Session) -> List<u8> { write(Save { session, is_paused: false }) }
 
 fn tick(edit session: Session) {
   session.pass(day.tick_seconds, _ => {})
 }
+
+// A file in good form, whatever it holds.
+pub fn file_around(body: [u8]) -> List<u8> { sealed(body) }
 
 pub fn pass_until(edit session: Session, time: Str) {
   while day.clock(session.world.tick) != time { tick(edit session) }

@@ -34,10 +34,23 @@ pub fn Paths.new(ground: Snow, stand: Vec2) -> Paths {
 
 pub fn Paths.to_top(self, bowl: BowlId) -> read Route { @to_tops[bowl] }
 
-// Puts the stand as near to a place as it can go, with room in front for its customers.
+pub fn Paths.is_sound(self) -> Bool {
+  route.is_sound_terrain(@terrain)
+    and @to_tops.all(way => way.is_sound())
+    and @to_gate.is_sound()
+    and @to_cocoa.is_sound()
+    and (place_for_stand(@stand) - @stand).length() <= 1
+    and @turn < hill.bowl_count + 2
+}
+
+// As near to a place as the stand can go, with room in front for its customers.
+fn place_for_stand(near: Vec2) -> Vec2 {
+  x = near.x.clamp(12, hill.width - 12)
+  vec2(x, min(max(near.y, hill.skyline(x) + 2), hill.height - 10))
+}
+
 pub fn Paths.move_stand(edit self, to: Vec2, ground: Snow) {
-  x = to.x.clamp(12, hill.width - 12)
-  place = vec2(x, min(max(to.y, hill.skyline(x) + 2), hill.height - 10))
+  place = place_for_stand(to)
   if replace(edit @stand, place) == place { return }
   @to_cocoa = route_to_counter(@stand, route.survey(ground, @terrain, @stand))
 }

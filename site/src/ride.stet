@@ -32,6 +32,15 @@ pub type Outcome = sliding | stopped | spilled
 
 pub fn Ride.is_airborne(self) -> Bool { @air > 0.25 }
 
+// Sleds come nowhere near this, even off the deepest drift.
+const wildest_measure: F32 = 100_000
+
+pub fn Ride.is_sound(self) -> Bool {
+  [@altitude else 0, @air, @rise.abs(), @seconds, @air_seconds, @top_speed, @distance].all(
+    measure => 0 <= measure < wildest_measure
+  )
+}
+
 // A sled throws snow no more than this many units above the rut that it comes from.
 const tallest_bank = 6
 

@@ -33,6 +33,10 @@ pub fn survey_terrain() -> List<F32> {
   })
 }
 
+pub fn is_sound_terrain(terrain: [F32]) -> Bool {
+  terrain.size == square_count and terrain.all(factor => 0 < factor <= 30)
+}
+
 // The effort of crossing each square, as the snow is now and with the cocoa stand where it is.
 pub fn survey(ground: Snow, terrain: [F32], stand: Vec2) -> List<F32> {
   cells = List.filled_by(square_count, square => mean_cell(ground, square))
@@ -66,6 +70,8 @@ fn center_of(square: Size) -> Vec2 {
 // `remaining` has the effort from each square to the goal.
 pub type Route { remaining: List<F32> } where remaining.size == square_count
 pub Route is Bytes
+
+pub fn Route.is_sound(self) -> Bool { @remaining.all(left => 0 <= left <= unreached) }
 
 pub fn Route.new(efforts: [F32], is_goal: fn(Vec2) -> Bool) -> Route {
   require efforts.size == square_count

@@ -7,7 +7,7 @@ import ./day { tick_seconds }
 import ./world { World }
 
 // The world has run for this many seconds before the first frame, so that sleds are already moving.
-const head_start: F32 = 4
+pub const head_start: F32 = 4
 
 // `unspent` is the seconds that have passed since the last tick.
 pub type Session { pub readonly world: World, pub readonly unspent: F32 }

@@ -29,6 +29,12 @@ pub Weather is Bytes
 
 pub fn Weather.new() -> Weather { Weather {} }
 
+pub fn Weather.is_sound(self) -> Bool {
+  @flurries.size <= most_flurries and @flurries.all(flurry => {
+    0 <= flurry.age < flurry_seconds and hill.is_on_hill(flurry.at - wind * flurry.age)
+  })
+}
+
 // Starts a flurry, unless the sky is full or one has only just started close by.
 pub fn Weather.send_flurry(edit self, at: Vec2) {
   if @flurries.size >= most_flurries { return }

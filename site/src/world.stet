@@ -16,7 +16,7 @@ import ./shovel
 import ./snow { Snow }
 import ./weather { Weather }
 
-const early_birds = 480
+pub const early_birds = 480
 const ticks_between_routes = 15
 const first_stand: Vec2 = vec2(91, 172)
 
@@ -28,7 +28,7 @@ pub type World {
   pub readonly weather: Weather = Weather(),
   pub readonly history: History = History(),
   pub readonly revision: Size = 0,
-  paths: Paths,
+  pub readonly paths: Paths,
   dice: Dice,
 }
   // These hold of each tick and each of the viewer's tools, and of any that's added later.
