@@ -37,6 +37,11 @@ footer {
 .segmented button { color: #dbe5ff; }
 .segmented button[aria-pressed="true"] { background: white; color: #12204d; }
 .hint { margin: 0; padding: 0.15rem 0.75rem; border-radius: 1rem; font-size: 0.85rem; text-align: center; }
+.notice {
+  display: flex; align-items: center; gap: 0.75rem; box-sizing: border-box; max-width: 28rem; margin: 0; padding: 0.5rem 0.9rem;
+  border-radius: var(--radius); background: #ffe9b8; color: #3d2a00; font-size: 0.9rem; pointer-events: auto;
+}
+.toasts { --toasts-inset: auto 0.75rem 4.5rem auto; }
 .zoom { position: fixed; right: 0; bottom: 0; width: 10rem; height: 0; }
 
 .zoom button { background: var(--veil); color: white; }

@@ -4,11 +4,13 @@ import gpu
 import graphics
 import shading { vec2 }
 import widgets/shortcuts
+import widgets/toasts
 import widgets/tooltips
 import ./card { Card }
 import ./controls
 import ./draw/picture { Picture }
 import ./draw/rings { Ring }
+import ./keeper
 import ./panels
 import ./portrait { Portrait }
 import ./report { Tally }
@@ -29,6 +31,7 @@ task find_gpu {
     @has_gpu = await gpu.start()
     if @has_gpu == true {
       @gpus_found += 1
+      keeper.start()
       await gpu.lost()
       @has_gpu = none
     }
@@ -37,31 +40,34 @@ task find_gpu {
   }
 }
 
-// The session outlasts any one GPU, so the hill remembers even if its picture is lost.
 task play {
   run while @gpus_found > 0 and @screen is some(canvas)
 
-  var session = Session.new(1), picture = Picture(), picture_gpu = @gpus_found
+  // A picture belongs to one GPU, and has the tracks of one hill. The first hill finds it unused.
+  var picture = Picture(), picture_is_of = (@gpus_found, 1)
   var last_frame = await Window.next_frame()
   loop {
     now = await Window.next_frame()
     seconds = F32(min((now - replace(edit last_frame, now)) / 1000.0, longest_frame))
-    if @has_gpu != true { continue }
-    if replace(edit picture_gpu, @gpus_found) != @gpus_found { picture = Picture() }
+    if @has_gpu != true or keeper.session is none { continue }
+    subject = (@gpus_found, keeper.hills_shown)
+    if replace(edit picture_is_of, subject) != subject { picture = Picture() }
 
     graphics.resize_to_display(canvas)
     controls.resize(F64(canvas.client_width), F64(canvas.client_height))
-    use_tool(edit session, seconds)
-    session.pass(seconds * controls.pace.speed, world => picture.record(world))
+    use_tool(seconds)
+    keeper.pass(seconds * controls.pace.speed, world => picture.record(world))
+    session = keeper.session else continue
     keep_up_with(session, seconds)
     picture.draw(canvas, session.world, session.unspent, controls.camera.view(), rings(session))
   }
 }
 
-fn use_tool(edit session: Session, seconds: F32) {
-  if controls.hold(seconds) is some(at) { session.hold(controls.tool, at, seconds) }
+fn use_tool(seconds: F32) {
+  if controls.hold(seconds) is some(at) { keeper.hold(controls.tool, at, seconds) }
   at = controls.take_press() else return
-  if controls.tool != :look { return session.press(controls.tool, at) }
+  if controls.tool != :look { return keeper.press(controls.tool, at) }
+  session = keeper.session else return
   if session.child_near(at) is some(number) { controls.follow(number) } else { controls.let_go() }
 }
 
@@ -113,6 +119,7 @@ view Page() {
       if @portrait is some(child) { <Card child={child}/> }
     }
 
+    <toasts.ToastList/>
     <tooltips.Tooltips/>
   </main>
 }

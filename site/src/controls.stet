@@ -28,7 +28,9 @@ pub table Pace | label: Str | speed: F32 {
   fast         | "Hurry"    | 5
 }
 
-pub var tool = Tool.bump
+const first_tool = Tool.bump
+
+pub var tool = first_tool
 pub var pace = Pace.normal
 pub var camera = Camera {}
 
@@ -51,6 +53,12 @@ var closing_in: F32 = 0
 pub fn choose_tool(chosen: Tool) { @tool = chosen }
 
 pub fn choose_pace(chosen: Pace) { @pace = chosen }
+
+// Forgets all that was asked of the last hill.
+pub fn begin_afresh(first_pace: Pace) {
+  (@tool, @pace, @camera, @followed) = (first_tool, first_pace, Camera {}, none)
+  (@is_working, @fresh_press, @is_aiming_by_key) = (false, none, false)
+}
 
 pub fn resize(width: F64, height: F64) {
   if (width, height) != (@camera.width, @camera.height) { @camera.resize(width, height) }

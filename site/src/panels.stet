@@ -4,6 +4,7 @@ import extra/zoomable/buttons
 import widgets/shortcuts { Command }
 import ./camera { most_zoom }
 import ./controls { Pace, Tool }
+import ./keeper
 import ./report { Tally }
 
 pub view Heading(tally: Tally) {
@@ -53,6 +54,7 @@ table icon_for(order: Order) -> icons.Drawing {
 
 pub view Toolbar() {
   <footer>
+    <Notice/>
     <p class="hint" role="status">{controls.tool.hint}</p>
     <div class="buttons">
       <div class="segmented" role="group" aria-label="Tool">
@@ -80,6 +82,18 @@ pub view Toolbar() {
       on.zoom={controls.zoom_by(value)}
     />
   </div>
+}
+
+view Notice() {
+  if keeper.is_failing {
+    <p class="notice" role="alert">
+      if keeper.may_replace_save {
+        "This hill isn't being saved, because the browser is full or won't allow it."
+      } else {
+        "This hill isn't being saved, because the browser couldn't read what it has saved before."
+      }
+    </p>
+  }
 }
 
 view OrderButton(command: Command<Order>, is_chosen: Bool, children: view()) {

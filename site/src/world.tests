@@ -12,6 +12,10 @@ pub fn run_until(edit world: World, time: Str) {
   while day.clock(world.tick) != time { world.step() }
 }
 
+// The revision counts each frame in which the shovel is held, even one that takes no time. A test's
+// browser has a few of those, which its twin doesn't.
+pub fn is_same_hill(a: World, b: World) -> Bool { World { ..a, revision: b.revision } == b }
+
 // The hill's face is without the top and the meadow, where everyone mills about.
 fn is_on_face(cell: snow.CellId) -> Bool {
   at = hill.center_of(cell)

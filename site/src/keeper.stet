@@ -1,0 +1,153 @@
+// The hill that's on the page, and its save in the browser.
+import runs
+import shading { Vec2 }
+import tab
+import worker
+import widgets/toasts
+import ./controls { Tool }
+import ./hill_file { Flaw, Save }
+import ./session { Session }
+import ./soundness { is_sound }
+import ./world { World }
+
+const save_key = "hill"
+
+// This leaves time to write a save, before 10 seconds have gone by since the last.
+const routine_wait = 5s
+
+// A run of quick presses is saved once, this long after the last of them.
+const settling_time = 500ms
+
+// The session outlasts any one GPU, so the hill remembers even if its picture is lost.
+pub var session: Session? = none
+
+// This goes up whenever one hill takes another's place.
+pub var hills_shown = 0
+
+// Whether the last try at saving failed.
+pub var is_failing = false
+
+// False while the browser may have a good save of some other hill, which it wouldn't hand over.
+pub var may_replace_save = false
+
+var has_started = false
+var has_changed = false
+var is_urgent = false
+var tool_uses = 0
+
+pub fn start() { @has_started = true }
+
+// Only these three move the hill on, so no change to it goes unsaved.
+pub fn pass(seconds: F32, after_tick: fn(World)) {
+  if edit @session is some(session) { session.pass(seconds, after_tick) }
+  if seconds > 0 { @has_changed = true }
+}
+
+pub fn hold(tool: Tool, at: Vec2, seconds: F32) {
+  if edit @session is some(session) { session.hold(tool, at, seconds) }
+  @tool_uses += 1
+}
+
+pub fn press(tool: Tool, at: Vec2) {
+  if edit @session is some(session) { session.press(tool, at) }
+  @tool_uses += 1
+}
+
+fn present() -> Save? {
+  Save { session: try @session, is_paused: controls.pace == :paused }
+}
+
+fn show(take save: Save) {
+  controls.begin_afresh(if save.is_paused { :paused } else { :normal })
+  @session = save.session
+  @hills_shown += 1
+}
+
+task keep {
+  run while @has_started
+
+  await take_up_save()
+  loop {
+    await until @has_changed
+    await runs.race(
+      () => await sleep(routine_wait),
+      () => await until @is_urgent or not tab.visible,
+    )
+    (@has_changed, @is_urgent) = (false, false)
+    @is_failing = not await save()
+    if @is_failing {
+      @has_changed = true
+
+      // A hidden tab would otherwise try again without a break.
+      await runs.race(() => await sleep(routine_wait), () => await until tab.visible)
+    }
+  }
+}
+
+task save_soon {
+  restart on @tool_uses, controls.pace == :paused
+
+  @has_changed = true
+  await sleep(settling_time)
+  @is_urgent = true
+}
+
+fn take_up_save() {
+  found = await look_for_save()
+  @may_replace_save = found is not :unavailable
+  if found is :flawed(_) {
+    toasts.show(
+      "The saved hill couldn't be read, so a fresh one has begun.",
+      kind: :warning,
+      duration: 0s,
+    )
+  }
+
+  show(
+    if take found is :good(save) {
+      save
+    } else {
+      Save { session: Session.new(1), is_paused: false }
+    }
+  )
+}
+
+// A file that's `unavailable` may be a good one all the same.
+pub type Finding = good(Save) | flawed(Flaw) | missing | unavailable
+
+fn look_for_save() -> Finding {
+  match await Storage.get_file(save_key) {
+    :found(file) => await examine(file)
+    :missing => :missing
+    :failed(_) => :unavailable
+  }
+}
+
+pub fn examine(file: File) -> Finding {
+  contents = await Files.read_bytes(file) else return :unavailable
+  await worker.run(() => finding_in(contents)) else finding_in(contents)
+}
+
+fn finding_in(contents: [u8]) -> Finding {
+  :good(hill_file.read(contents) catch flaw { return :flawed(flaw) })
+}
+
+// Returns whether the hill is now on the disk.
+fn save() -> Bool {
+  if not @may_replace_save {
+    if await look_for_save() is :good(_) | :unavailable { return false }
+    @may_replace_save = true
+  }
+
+  snapshot = present() else return false
+
+  // A worker spares the picture a stutter. A hidden tab has no picture, and may be about to close.
+  from_worker = if tab.visible { await worker.run(() => packed(snapshot)) } else { none }
+  contents = (from_worker else packed(snapshot)) else return false
+  await Storage.set_file(save_key, Files.from_bytes(save_key, "application/octet-stream", contents))
+}
+
+// A hill that would be refused never takes a good save's place.
+fn packed(save: Save) -> List<u8>? {
+  if is_sound(save.session) { hill_file.write(save) } else { none }
+}
