@@ -15,6 +15,7 @@ import ./panels
 import ./portrait { Portrait }
 import ./report { Tally }
 import ./session { Session }
+import ./tab_lock
 
 // A hidden tab gets no frames, so no frame counts for more seconds than this.
 const longest_frame = 0.1
@@ -31,7 +32,7 @@ task find_gpu {
     @has_gpu = await gpu.start()
     if @has_gpu == true {
       @gpus_found += 1
-      keeper.start()
+      if tab_lock.standing == :unclaimed { tab_lock.take_over() }
       await gpu.lost()
       @has_gpu = none
     }
@@ -55,8 +56,13 @@ task play {
 
     graphics.resize_to_display(canvas)
     controls.resize(F64(canvas.client_width), F64(canvas.client_height))
-    use_tool(seconds)
-    keeper.pass(seconds * controls.pace.speed, world => picture.record(world))
+    if keeper.is_keeping {
+      use_tool(seconds)
+      keeper.pass(seconds * controls.pace.speed, world => picture.record(world))
+    } else {
+      _ = controls.take_press()
+    }
+
     session = keeper.session else continue
     keep_up_with(session, seconds)
     picture.draw(canvas, session.world, session.unspent, controls.camera.view(), rings(session))
@@ -117,6 +123,9 @@ view Page() {
       <panels.Heading tally={tally}/>
       <panels.Toolbar/>
       if @portrait is some(child) { <Card child={child}/> }
+    } else {
+      // Another tab may take over before this one has a hill to show.
+      <footer><panels.Notice/></footer>
     }
 
     <toasts.ToastList/>

@@ -8,6 +8,7 @@ import ./controls { Tool }
 import ./hill_file { Flaw, Save }
 import ./session { Session }
 import ./soundness { is_sound }
+import ./tab_lock
 import ./world { World }
 
 const save_key = "hill"
@@ -24,18 +25,18 @@ pub var session: Session? = none
 // This goes up whenever one hill takes another's place.
 pub var hills_shown = 0
 
+// Whether this tab has taken up the save, and no other has since.
+pub var is_keeping = false
+
 // Whether the last try at saving failed.
 pub var is_failing = false
 
 // False while the browser may have a good save of some other hill, which it wouldn't hand over.
 pub var may_replace_save = false
 
-var has_started = false
 var has_changed = false
 var is_urgent = false
 var tool_uses = 0
-
-pub fn start() { @has_started = true }
 
 // Only these three move the hill on, so no change to it goes unsaved.
 pub fn pass(seconds: F32, after_tick: fn(World)) {
@@ -63,10 +64,13 @@ fn show(take save: Save) {
   @hills_shown += 1
 }
 
+// Losing the hill to another tab stops this, along with any save that's still being prepared.
 task keep {
-  run while @has_started
+  run while tab_lock.standing == :here
 
+  on_exit(() => (@is_keeping, @is_failing) = (false, false))
   await take_up_save()
+  @is_keeping = true
   loop {
     await until @has_changed
     await runs.race(
@@ -95,22 +99,20 @@ task save_soon {
 fn take_up_save() {
   found = await look_for_save()
   @may_replace_save = found is not :unavailable
-  if found is :flawed(_) {
-    toasts.show(
-      "The saved hill couldn't be read, so a fresh one has begun.",
-      kind: :warning,
-      duration: 0s,
-    )
-  }
-
-  show(
-    if take found is :good(save) {
-      save
-    } else {
-      Save { session: Session.new(1), is_paused: false }
+  @has_changed = true
+  match take found {
+    :good(save) => show(save)
+    :flawed(_) => {
+      notice = "The saved hill couldn't be read, so a fresh one has begun."
+      toasts.show(notice, kind: :warning, duration: 0s)
+      show(first_hill())
     }
-  )
+    // A tab that's going on again keeps the hill that it has, if there's no other to be had.
+    :missing | :unavailable => if @session is none { show(first_hill()) }
+  }
 }
+
+fn first_hill() -> Save { Save { session: Session.new(1), is_paused: false } }
 
 // A file that's `unavailable` may be a good one all the same.
 pub type Finding = good(Save) | flawed(Flaw) | missing | unavailable

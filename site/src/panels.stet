@@ -6,6 +6,7 @@ import ./camera { most_zoom }
 import ./controls { Pace, Tool }
 import ./keeper
 import ./report { Tally }
+import ./tab_lock
 
 pub view Heading(tally: Tally) {
   <header>
@@ -84,8 +85,13 @@ pub view Toolbar() {
   </div>
 }
 
-view Notice() {
-  if keeper.is_failing {
+pub view Notice() {
+  if tab_lock.standing == :elsewhere {
+    <p class="notice" role="alert">
+      <span>"The hill is open in another tab, so it stands still here."</span>
+      <button class="primary" on.click={tab_lock.take_over()}>"Go on here"</button>
+    </p>
+  } else if keeper.is_failing {
     <p class="notice" role="alert">
       if keeper.may_replace_save {
         "This hill isn't being saved, because the browser is full or won't allow it."
