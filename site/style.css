@@ -29,10 +29,11 @@ header .legend { display: flex; align-items: center; gap: 0.5em; font-size: 0.9r
 
 /* On a wide window the buttons sit in the sky, where they hide nobody. */
 footer {
-  position: fixed; top: 0.75rem; right: 0.75rem; pointer-events: none;
+  position: fixed; top: 0.75rem; right: 0.75rem; max-width: calc(100% - 25rem); pointer-events: none;
   display: flex; flex-direction: column-reverse; align-items: end; gap: 0.4rem;
 }
-.buttons { display: flex; flex-wrap: wrap; justify-content: center; gap: 0.5rem; pointer-events: auto; }
+.buttons { display: flex; flex-wrap: wrap; justify-content: end; gap: 0.5rem; }
+.segmented { pointer-events: auto; }
 .segmented, .hint { background: var(--veil); color: white; }
 .segmented button { color: #dbe5ff; }
 .segmented button[aria-pressed="true"] { background: white; color: #12204d; }
@@ -41,6 +42,7 @@ footer {
   display: flex; align-items: center; gap: 0.75rem; box-sizing: border-box; max-width: 28rem; margin: 0; padding: 0.5rem 0.9rem;
   border-radius: var(--radius); background: #ffe9b8; color: #3d2a00; font-size: 0.9rem; pointer-events: auto;
 }
+.notice button { flex: none; }
 .toasts { --toasts-inset: auto 0.75rem 4.5rem auto; }
 .zoom { position: fixed; right: 0; bottom: 0; width: 10rem; height: 0; }
 
@@ -62,7 +64,10 @@ aside .inheritance { min-height: 2.4rem; line-height: 1.2rem; }
 .nerve b { position: absolute; left: calc(100% + 0.4rem); top: -0.7em; font-size: 0.75rem; white-space: nowrap; }
 
 @media (max-width: 860px) {
-  footer { inset: auto 0.5rem 0.75rem; flex-direction: column; align-items: center; }
+  footer { inset: auto 0.5rem 0.75rem; max-width: none; flex-direction: column; align-items: center; }
+  .buttons { justify-content: center; }
+  .zoom { bottom: calc(100% - 4rem); }
   aside { top: 0.75rem; bottom: auto; width: min(23rem, 100% - 1.5rem); }
+  .toasts { --toasts-inset: 15rem 0.75rem auto auto; }
   main:has(aside) header { display: none; }
 }

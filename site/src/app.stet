@@ -3,6 +3,7 @@ import browser
 import gpu
 import graphics
 import shading { vec2 }
+import widgets/dialog
 import widgets/shortcuts
 import widgets/toasts
 import widgets/tooltips
@@ -10,6 +11,7 @@ import ./card { Card }
 import ./controls
 import ./draw/picture { Picture }
 import ./draw/rings { Ring }
+import ./hill_menu
 import ./keeper
 import ./panels
 import ./portrait { Portrait }
@@ -56,7 +58,7 @@ task play {
 
     graphics.resize_to_display(canvas)
     controls.resize(F64(canvas.client_width), F64(canvas.client_height))
-    if keeper.is_keeping {
+    if keeper.is_keeping and not hill_menu.is_asking {
       use_tool(seconds)
       keeper.pass(seconds * controls.pace.speed, world => picture.record(world))
     } else {
@@ -128,6 +130,7 @@ view Page() {
       <footer><panels.Notice/></footer>
     }
 
+    <dialog.ConfirmDialog/>
     <toasts.ToastList/>
     <tooltips.Tooltips/>
   </main>

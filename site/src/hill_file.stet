@@ -8,7 +8,8 @@ import ./soundness { is_sound }
 import ./world { World }
 
 const signature = "The Hill Remembers\n"
-const header_size = signature.size + 4
+pub const header_size = signature.size + 4
+pub const content_type = "application/octet-stream"
 
 pub data Save { session: Session, is_paused: Bool }
 pub Save is Bytes
@@ -25,10 +26,12 @@ fn sealed(body: [u8]) -> List<u8> {
   file
 }
 
+pub fn has_signature(start: [u8]) -> Bool { start.starts_with(signature) }
+
 pub fn read(file: [u8]) -> Save fails Flaw {
   claim if succeeds { keeps_the_rules(result.session.world) }
 
-  if not file.starts_with(signature) { fail Flaw.not_a_hill }
+  if not has_signature(file) { fail Flaw.not_a_hill }
   checksum = file.le32(signature.size) else fail Flaw.damaged
   body = file[header_size..]
   if crc.crc32(0, body) != checksum { fail Flaw.damaged }

@@ -54,8 +54,14 @@ pub fn press(tool: Tool, at: Vec2) {
   @tool_uses += 1
 }
 
-fn present() -> Save? {
+pub fn present() -> Save? {
   Save { session: try @session, is_paused: controls.pace == :paused }
+}
+
+// The viewer has agreed to lose the present hill, and whatever is saved.
+pub fn adopt(take save: Save) {
+  show(save)
+  (@may_replace_save, @has_changed, @is_urgent) = (true, true, true)
 }
 
 fn show(take save: Save) {
@@ -126,6 +132,9 @@ fn look_for_save() -> Finding {
 }
 
 pub fn examine(file: File) -> Finding {
+  // Something else may be chosen that's too large to read whole, such as a film.
+  start = await Files.read_bytes(Files.slice(file, 0, hill_file.header_size)) else return :unavailable
+  if not hill_file.has_signature(start) { return :flawed(:not_a_hill) }
   contents = await Files.read_bytes(file) else return :unavailable
   await worker.run(() => finding_in(contents)) else finding_in(contents)
 }
@@ -146,7 +155,7 @@ fn save() -> Bool {
   // A worker spares the picture a stutter. A hidden tab has no picture, and may be about to close.
   from_worker = if tab.visible { await worker.run(() => packed(snapshot)) } else { none }
   contents = (from_worker else packed(snapshot)) else return false
-  await Storage.set_file(save_key, Files.from_bytes(save_key, "application/octet-stream", contents))
+  await Storage.set_file(save_key, Files.from_bytes(save_key, hill_file.content_type, contents))
 }
 
 // A hill that would be refused never takes a good save's place.

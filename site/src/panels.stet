@@ -4,6 +4,7 @@ import extra/zoomable/buttons
 import widgets/shortcuts { Command }
 import ./camera { most_zoom }
 import ./controls { Pace, Tool }
+import ./hill_menu { HillMenu }
 import ./keeper
 import ./report { Tally }
 import ./tab_lock
@@ -74,6 +75,7 @@ pub view Toolbar() {
           }
         }
       </div>
+      <HillMenu/>
     </div>
   </footer>
   <div class="zoom wide-only">

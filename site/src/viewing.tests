@@ -15,8 +15,8 @@ pub data Viewing { tab: BrowserTab, twin: Session }
 pub const scale = 4.0
 
 // The first frame has the tracks from before the page opened, but drawing it is slow.
-pub fn Viewing.open(draws_first_frame: Bool = false) -> Viewing {
-  tab = open_blank_tab()
+pub fn Viewing.open(draws_first_frame: Bool = false, browser: Str = "tab") -> Viewing {
+  tab = open_blank_tab(browser: browser)
   tab.add_gpu()
   tab.add_touch_screen()
   tab.resize(1280, 800)
