@@ -24,7 +24,6 @@ const longest_frame = 0.1
 
 var screen: HTMLCanvasElement? = none
 var has_gpu: Bool? = none
-var gpus_found = 0
 var tally: Tally? = none
 var portrait: Portrait? = none
 
@@ -33,7 +32,6 @@ task find_gpu {
   loop {
     @has_gpu = await gpu.start()
     if @has_gpu == true {
-      @gpus_found += 1
       if tab_lock.standing == :unclaimed { tab_lock.take_over() }
       await gpu.lost()
       @has_gpu = none
@@ -43,19 +41,16 @@ task find_gpu {
   }
 }
 
+// A picture belongs to one GPU, and has the tracks of one hill.
 task play {
-  run while @gpus_found > 0 and @screen is some(canvas)
+  run while @has_gpu == true and keeper.session is not none and @screen is some(canvas)
+  restart on keeper.hills_shown
 
-  // A picture belongs to one GPU, and has the tracks of one hill. The first hill finds it unused.
-  var picture = Picture(), picture_is_of = (@gpus_found, 1)
+  var picture = Picture((keeper.session else return).world)
   var last_frame = await Window.next_frame()
   loop {
     now = await Window.next_frame()
     seconds = F32(min((now - replace(edit last_frame, now)) / 1000.0, longest_frame))
-    if @has_gpu != true or keeper.session is none { continue }
-    subject = (@gpus_found, keeper.hills_shown)
-    if replace(edit picture_is_of, subject) != subject { picture = Picture() }
-
     graphics.resize_to_display(canvas)
     controls.resize(F64(canvas.client_width), F64(canvas.client_height))
     if keeper.is_keeping and not hill_menu.is_asking {
@@ -65,7 +60,7 @@ task play {
       _ = controls.take_press()
     }
 
-    session = keeper.session else continue
+    session = keeper.session else return
     keep_up_with(session, seconds)
     picture.draw(canvas, session.world, session.unspent, controls.camera.view(), rings(session))
   }

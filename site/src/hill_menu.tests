@@ -24,7 +24,7 @@ fn open_file(tab: BrowserTab, contents: [u8]) {
 fn answer(tab: BrowserTab, button: Str) {
   wait(600ms)
   tab.click(css("dialog button", text: button))
-  wait(100ms)
+  wait(200ms)
 }
 
 fn nerves(world: World) -> List<Int> {
@@ -104,7 +104,7 @@ test "the keyboard alone can begin a new hill, and the old one stands still whil
   view.tab.press("tab")
   expect view.tab.is_focused(css("dialog button", text: "New hill"))
   view.tab.press("enter")
-  wait(100ms)
+  wait(200ms)
   expect view.tab.texts(css(".clock")) == ["Day 1, 9:00"]
 }
 

@@ -133,7 +133,8 @@ fn look_for_save() -> Finding {
 
 pub fn examine(file: File) -> Finding {
   // Something else may be chosen that's too large to read whole, such as a film.
-  start = await Files.read_bytes(Files.slice(file, 0, hill_file.header_size)) else return :unavailable
+  start =
+    await Files.read_bytes(Files.slice(file, 0, hill_file.header_size)) else return :unavailable
   if not hill_file.has_signature(start) { return :flawed(:not_a_hill) }
   contents = await Files.read_bytes(file) else return :unavailable
   await worker.run(() => finding_in(contents)) else finding_in(contents)

@@ -1,9 +1,11 @@
-import shading { vec2 }
+import shading { Vec2, vec2 }
 import test_tabs { BrowserTab, css, open_blank_tab, role, wait }
 import ./day
+import ./draw/tracks { print_place }
+import ./hill
 import ./hill_file { file_of, pass_until, photograph }
 import ./soundness { Forgery, forged_file }
-import ./viewing { Viewing, difference }
+import ./viewing { Viewing, difference, is_unhidden }
 import ./world { is_same_hill }
 
 with test_tabs
@@ -110,6 +112,25 @@ test "a paused hill comes back with all that was built on it, even a week later"
   view.play_until("13:30", draws: false)
   wait(2s)
   expect is_same_hill(saved_in(view.tab).session.world, view.world())
+}
+
+test "a reopened hill shows boot prints where children have just walked" {
+  set_time_limit(16m)
+  view = viewing_of(session_at("9:10"))
+
+  // The prints go on in the first frame.
+  view.tab.set_gpu_drawing(true)
+  view.tab.reload()
+  wait(100ms)
+  var prints = List<Vec2>()
+  for id, cell in view.world().snow.cells {
+    at = hill.center_of(id)
+    if cell.tread < 26 or not 30 < at.x < 290 or not is_unhidden(at, view.world()) { continue }
+    if view.world().snow.cells[id + 2].tread == 0 { prints.push(print_place(id)) }
+  }
+
+  boots = viewing.spread(prints, 15)
+  expect view.mean_brightness(boots) + 8 < view.mean_brightness(boots.map(at => at + vec2(2, 0)))
 }
 
 test "the save is never 10 seconds behind, and is up to date as soon as the tab is hidden" {

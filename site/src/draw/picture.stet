@@ -32,12 +32,12 @@ pub type Picture {
   revision: Size? = none,
 }
 
-pub fn Picture.new() -> Picture {
+pub fn Picture.new(world: World) -> Picture {
   Picture {
     map: SnowMap(),
     drifts: Drifts(),
     mounds: Mounds(),
-    tracks: Tracks(),
+    tracks: Tracks(world.snow),
     fixtures: figures.fixtures(),
   }
 }

@@ -6,7 +6,7 @@ import shading { Camera2d, Quad, Rgba, Vec2, fract, mix, random, rgba, smoothste
 import ../child { Child }
 import ../day { tick_seconds }
 import ../hill
-import ../snow { columns, rows }
+import ../snow { CellId, Snow, columns, rows }
 import ../world { World }
 import ./snow_map { SnowMap, uv_of, within }
 
@@ -20,7 +20,7 @@ data Mark { at: Vec2, heading: Vec2, length: F32, depth: F32, is_boot: Bool }
 // yet.
 pub type Tracks { pub readonly texture: g.Texture, fresh: List<Mark> = [], unfaded_ticks: Size = 0 }
 
-pub fn Tracks.new() -> Tracks {
+pub fn Tracks.new(ground: Snow) -> Tracks {
   texture = g.create_texture_by_drawing(
     columns * pixels_per_cell,
     rows * pixels_per_cell,
@@ -30,7 +30,30 @@ pub fn Tracks.new() -> Tracks {
     sampler: g.Sampler { repeats: false, most_mipmaps: 1 },
   )
 
-  Tracks { texture }
+  Tracks { texture, fresh: prints_on(ground) }
+}
+
+// A reopened hill has no record of each boot, so it gets a print on every cell that has been
+// trodden. A lone print is fainter the more that its tread has worn away.
+fn prints_on(ground: Snow) -> List<Mark> {
+  var prints = List<Mark>()
+  for id, cell in ground.cells {
+    if cell.tread == 0 { continue }
+    prints.push(Mark {
+      at: print_place(id),
+      heading: vec2(0, 1),
+      length: 0.9,
+      depth: smoothstep(12, 36, F32(cell.tread)),
+      is_boot: true,
+    })
+  }
+
+  prints
+}
+
+// Each print is a little off its cell's center, so that they don't fall in rows.
+pub fn print_place(id: CellId) -> Vec2 {
+  hill.center_of(id) + (vec2(random(id * 2), random(id * 2 + 1)) - 0.5) * 0.6
 }
 
 // Call this after each tick.
@@ -95,7 +118,12 @@ fn Mark.quad(self) -> Quad {
 fn Mark.color_at(self, uv: Vec2) -> Rgba {
   if @is_boot {
     from_center = (uv - 0.5).length()
-    return rgba(0, smoothstep(0.38, 0.24, from_center), 0, smoothstep(0.5, 0.42, from_center))
+    return rgba(
+      0,
+      smoothstep(0.38, 0.24, from_center) * @depth,
+      0,
+      smoothstep(0.5, 0.42, from_center),
+    )
   }
 
   across = (uv.y - 0.5).abs()
