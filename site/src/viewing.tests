@@ -145,3 +145,18 @@ pub fn chroma(color: TestColor) -> Int {
 pub fn difference(a: TestColor, b: TestColor) -> Int {
   max((a.r - b.r).abs(), max((a.g - b.g).abs(), (a.b - b.b).abs()))
 }
+
+// A color's place on the color wheel, in degrees: 0 is red, 120 is green and 240 is blue.
+pub fn hue(color: TestColor) -> F64 {
+  (r, g, b) = (F64(color.r), F64(color.g), F64(color.b))
+  ((g - b) * 3.0.sqrt()).atan2(2.0 * r - g - b).to_degrees().floor_mod(360.0)
+}
+
+// How many degrees apart two colors are on that wheel.
+pub fn hue_gap(a: TestColor, b: TestColor) -> F64 {
+  ((hue(a) - hue(b) + 180.0).floor_mod(360.0) - 180.0).abs()
+}
+
+pub fn is_pink(color: TestColor) -> Bool { chroma(color) >= 40 and 280.0 <= hue(color) <= 355.0 }
+
+expect is_pink(TestColor { r: 255, g: 105, b: 180 }) and not is_pink(TestColor { r: 236, g: 173 })

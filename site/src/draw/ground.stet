@@ -27,7 +27,7 @@ pub fn color_of(spot: Spot, light: Light, blur: F32) -> Rgb {
     smoothstep(0.15, 0.8, patch.roughness),
   )
   sheen = noise(vec2(at.x * 0.05, at.y * 0.06 - light.seconds * 0.12) + patch.slope * 1.5)
-  mirrored = reflection(sheen, light)
+  mirrored = light.ice
   icy = worn.mix(
     ice(mirrored, sheen, patch, marks.x, light) * (1 - shade * 0.35) + lamplight,
     smoothstep(0, 0.85, sqrt(patch.slickness) * 0.4 + patch.slickness * 0.7),
@@ -41,14 +41,6 @@ fn stairs(at: Vec2, print: F32, exposure: F32, light: Light) -> Rgb {
   across_step = fract(at.y / 1.9 + noise(at * 0.3) * 0.6)
   riser = smoothstep(0.5, 0.62, across_step) * smoothstep(1, 0.9, across_step) * steepness
   rgb(0.82, 0.75, 0.71) * light.on(exposure * (1 - riser * 0.7)) * (1 - print * 0.2 - riser * 0.12)
-}
-
-// Blue and gold would mix to gray. So the gold spreads out from where the sheen is brightest, and
-// it meets the blue in a fringe of rose.
-fn reflection(sheen: F32, light: Light) -> Rgb {
-  share = smoothstep(-0.12, 0.12, sheen - mix(1.12, -0.12, light.palette.gilding))
-  rose = rgb(1.7, 0.2, 1.55)
-  light.palette.blue_ice.mix(rose, share).mix(rose.mix(light.palette.gold_ice, share), share)
 }
 
 // Polished snow mirrors the sky, and bands of brighter light slide slowly along it.

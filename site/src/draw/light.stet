@@ -2,8 +2,7 @@
 import shading { Rgb, Vec2, Vec3, rgb, saturate, smoothstep, srgb, tanh, vec2, vec3 }
 
 // `direct` comes from the sun or the moon, and `ambient` from the whole sky. Polished snow reflects
-// `blue_ice` in some places and `gold_ice` in others, and `gilding` is the gold's share, from 0
-// to 1.
+// `blue_ice` when `gilding` is 0, and `gold_ice` when it's 1.
 pub data Palette {
   direct: Rgb,
   ambient: Rgb,
@@ -79,9 +78,10 @@ const palettes: [(F32, Palette); _] = [
 
 // `sun` and `moon` are places in the sky. `toward` points from the snow to whichever is lighting
 // it, and `shadow` is where the top of something one unit tall casts its shadow. `darkness` runs
-// from 0 to 1, and `seconds` is for whatever flickers or drifts.
+// from 0 to 1, and `seconds` is for whatever flickers or drifts. All polished snow reflects `ice`.
 pub data Light {
   palette: Palette,
+  ice: Rgb,
   sun: Vec2,
   moon: Vec2,
   toward: Vec3,
@@ -96,8 +96,10 @@ pub fn Light.new(hour: F32, seconds: F32) -> Light {
   progress = ((if hour > 26 { hour - 24 } else { hour }) - 12.2) / 4.7
   lowness = min(progress * progress, 1)
   moonrise = (hour - 17) / 15
+  palette = palette_at(hour)
   Light {
-    palette: palette_at(hour),
+    palette,
+    ice: ice_of(palette),
     sun: vec2(118 - progress * 72, 8 + progress * progress * 60),
     moon: vec2(150 - moonrise * 110, 24 - moonrise * (1 - moonrise) * 40),
     toward: vec3(-0.8, -0.1, 0.72 - lowness * 0.24).normalize_or_zero(),
@@ -111,6 +113,13 @@ fn palette_at(hour: F32) -> Palette {
   next = (palettes.find_where(((from, _)) => from > hour) else palettes.size - 1).clamp(1, 7)
   ((from, earlier), (to, later)) = (palettes[next - 1], palettes[next])
   earlier + (later - earlier) * smoothstep(from, to, hour)
+}
+
+// Blue and gold would mix to gray, so the way from one to the other bends through a pale sea green.
+// On the other side of gray is rose, which glows hot pink against the dark.
+fn ice_of(palette: Palette) -> Rgb {
+  (green, share) = (rgb(0.2, 1.4, 0.48), palette.gilding)
+  palette.blue_ice.mix(green, share).mix(green.mix(palette.gold_ice, share), share)
 }
 
 // The light on a surface that gets this share of the direct light.
