@@ -19,6 +19,11 @@ import ./report { Tally }
 import ./session { Session }
 import ./tab_lock
 
+// The menu only puts another hill in this one's place once the viewer has said yes, and there's
+// just one way to write to the browser's storage. The tabs' lock counts as storage too.
+claim before keeper.adopt(_) { dialog.confirm returned true }
+claim never uses Storage.set except [keeper.save, tab_lock.take_over]
+
 // A hidden tab gets no frames, so no frame counts for more seconds than this.
 const longest_frame = 0.1
 

@@ -161,5 +161,8 @@ fn save() -> Bool {
 
 // A hill that would be refused never takes a good save's place.
 fn packed(save: Save) -> List<u8>? {
+  claim (result is not none) == is_sound(save.session)
+  claim if result is some(file) { hill_file.read(file) returns back and identical(back, save) }
+
   if is_sound(save.session) { hill_file.write(save) } else { none }
 }
