@@ -24,6 +24,8 @@ import ./tab_lock
 claim before keeper.adopt(_) { dialog.confirm returned true }
 claim never uses Storage.set except [keeper.save, tab_lock.take_over]
 
+with keeper.Saves = keeper.BrowserSaves {}
+
 // A hidden tab gets no frames, so no frame counts for more seconds than this.
 const longest_frame = 0.1
 

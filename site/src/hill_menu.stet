@@ -67,12 +67,20 @@ action replace_hill(source: Source) {
       keeper.adopt(Save { session: Session.new(u32(Random.below(1 << 32))), is_paused: false })
     }
     :opened(file) => {
-      found = await keeper.examine(file)
+      found = await examine(file)
       :good(save) = found else return toasts.show(refusal(found), kind: :error, duration: 10s)
       title = "Open this file's hill, on Day {day.number(save.session.world.tick)}?"
       if await agrees(title, "Open") { keeper.adopt(Save { ..save, is_paused: true }) }
     }
   }
+}
+
+fn examine(file: File) -> keeper.Finding {
+  // Something else may be chosen that's too large to read whole, such as a film.
+  start =
+    await Files.read_bytes(Files.slice(file, 0, hill_file.header_size)) else return :unavailable
+  if not hill_file.has_signature(start) { return :flawed(:not_a_hill) }
+  await keeper.examine(await Files.read_bytes(file) else return :unavailable)
 }
 
 table refusal(found: keeper.Finding) -> Str {

@@ -2,7 +2,8 @@ import shading { vec2 }
 import test_tabs { BrowserTab, css, role, wait }
 import ./hill_file { file_of }
 import ./keeper {
-  bad_files, chosen, heading, heading_for, not_saving, saved_in, session_at, viewing_of,
+  StubbornSaves, bad_files, not_read, chosen, heading, heading_for, not_saving, saved_in,
+  session_at, viewing_of,
 }
 import ./tab_lock { standing_still }
 import ./viewing { Viewing, difference }
@@ -210,6 +211,18 @@ test "Download gives the hill of that moment while the browser is full" {
   expect view.tab.is_visible(not_saving)
   pick(view.tab, "Download")
   expect hill_file.read(view.tab.downloads()[0].body).session == view.twin
+}
+
+test "the viewer can agree to lose a save that the browser won't hand over"
+    with keeper.Saves = StubbornSaves {} {
+  set_time_limit(16m)
+  tab = Viewing.open().tab
+  wait(1s)
+  expect tab.is_visible(not_read)
+  pick(tab, "New hill")
+  expect tab.has_text(css("dialog"), "will be lost, along with any that the browser has saved.")
+  answer(tab, "New hill")
+  expect not tab.is_visible(not_read) and saved_in(tab).session.world.tick == 0
 }
 
 test "a tab that loses the hill withdraws its question, and offers only Download" {

@@ -123,20 +123,32 @@ fn first_hill() -> Save { Save { session: Session.new(1), is_paused: false } }
 // A file that's `unavailable` may be a good one all the same.
 pub type Finding = good(Save) | flawed(Flaw) | missing | unavailable
 
-fn look_for_save() -> Finding {
-  match await Storage.get_file(save_key) {
-    :found(file) => await examine(file)
-    :missing => :missing
-    :failed(_) => :unavailable
+// Fetching is behind a port, so that a test can have the browser refuse.
+pub port Saves {
+  fetch() within forever -> found(List<u8>) | missing | refused
+}
+
+pub data BrowserSaves {}
+
+pub BrowserSaves is Saves {
+  fn fetch(self) -> Saves.fetch {
+    match await Storage.get_file(save_key) {
+      :found(file) => :found(await Files.read_bytes(file) else return :refused)
+      :missing => :missing
+      :failed(_) => :refused
+    }
   }
 }
 
-pub fn examine(file: File) -> Finding {
-  // Something else may be chosen that's too large to read whole, such as a film.
-  start =
-    await Files.read_bytes(Files.slice(file, 0, hill_file.header_size)) else return :unavailable
-  if not hill_file.has_signature(start) { return :flawed(:not_a_hill) }
-  contents = await Files.read_bytes(file) else return :unavailable
+fn look_for_save() -> Finding {
+  match await Saves.fetch() {
+    :found(contents) => await examine(contents)
+    :missing => :missing
+    else => :unavailable
+  }
+}
+
+pub fn examine(contents: List<u8>) -> Finding {
   await worker.run(() => finding_in(contents)) else finding_in(contents)
 }
 

@@ -207,6 +207,34 @@ test "while the browser is full the hill plays on with a notice, and the last go
   expect not view.tab.is_visible(not_saving) and saved_in(view.tab).session == view.twin
 }
 
+// A browser that refuses to hand over its save, until it's told what to answer.
+pub data StubbornSaves { answer: Saves.fetch = :refused }
+
+pub StubbornSaves is Saves {
+  fn fetch(self) -> Saves.fetch { copy @answer }
+}
+
+pub const not_read =
+  "This hill isn't being saved, because the browser couldn't read what it has saved before."
+
+test "a save that the browser won't hand over is left alone, until it's known to be no good"
+    with Saves = StubbornSaves {} {
+  set_time_limit(16m)
+  var view = Viewing.open()
+  view.play(10, draws: false)
+  expect view.tab.is_visible(not_read) and heading(view.tab) == heading_for(view.twin)
+
+  Saves.answer = :found(file_of(session_at("9:30")))
+  view.play(70, pace: :paused, draws: false)
+  view.tab.hide()
+  view.tab.show()
+  expect view.tab.is_visible(not_read) and view.tab.stored_file(save_key) is none
+
+  Saves.answer = each(:missing, :found(photograph))
+  wait(11s)
+  expect not view.tab.is_visible(not_read) and saved_in(view.tab).session == view.twin
+}
+
 test "a browser that can't show the hill saves none" {
   plain = open_blank_tab()
   plain.visit("/")
