@@ -60,6 +60,7 @@ data RawPaths {
 pub type Forgery =
   | snow_short
   | shared_sled
+  | uncountable_snow
   | beyond_nerve
   | far_off
   | nowhere
@@ -89,6 +90,7 @@ fn forge(edit session: RawSession, forgery: Forgery) {
   match forgery {
     :snow_short => world.snow.cells[500].packed -= 1
     :shared_sled => children[1].sled = children[0].sled
+    :uncountable_snow => world.snow.cells.fill(Cell { loose: 1 << 56, packed: 1 << 56 })
     :beyond_nerve => children[walker].mind.nerve = children[walker].mind.beliefs[run].fright - 1
     :far_off => children[walker].body.at.x = 5000
     :nowhere => children[walker].body.at.y = F32.nan()
