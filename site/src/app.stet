@@ -31,6 +31,7 @@ const longest_frame = 0.1
 
 var screen: HTMLCanvasElement? = none
 var has_gpu: Bool? = none
+var gpus_found = 0
 var tally: Tally? = none
 var portrait: Portrait? = none
 
@@ -39,6 +40,7 @@ task find_gpu {
   loop {
     @has_gpu = await gpu.start()
     if @has_gpu == true {
+      @gpus_found += 1
       if tab_lock.standing == :unclaimed { tab_lock.take_over() }
       await gpu.lost()
       @has_gpu = none
@@ -48,36 +50,57 @@ task find_gpu {
   }
 }
 
-// A picture belongs to one GPU, and has the tracks of one hill.
+// The session outlasts any one GPU, so the hill remembers even if its picture is lost.
 task play {
-  run while @has_gpu == true and keeper.session is not none and @screen is some(canvas)
-  restart on keeper.hills_shown
+  run while @screen is some(canvas)
 
-  var picture = Picture((keeper.session else return).world)
-  var last_frame = await Window.next_frame()
+  var session = await keeper.next_hill()
+  var picture: Picture? = none, picture_is_of = (0, 0)
+  var last_frame = await keeper.next_frame(edit session)
   loop {
-    now = await Window.next_frame()
+    now = await keeper.next_frame(edit session)
     seconds = F32(min((now - replace(edit last_frame, now)) / 1000.0, longest_frame))
-    graphics.resize_to_display(canvas)
-    controls.resize(F64(canvas.client_width), F64(canvas.client_height))
-    if keeper.is_keeping and not hill_menu.is_asking {
-      use_tool(seconds)
-      keeper.pass(seconds * controls.pace.speed, world => picture.record(world))
-    } else {
-      _ = controls.take_press()
-    }
+    if @has_gpu != true { continue }
 
-    session = keeper.session else return
-    keep_up_with(session, seconds)
-    picture.draw(canvas, session.world, session.unspent, controls.camera.view(), rings(session))
+    // A picture belongs to one GPU, and has the tracks of one hill.
+    subject = (@gpus_found, keeper.hills_shown)
+    if replace(edit picture_is_of, subject) != subject { picture = Picture(session.world) }
+    if edit picture is some(shown) { play_frame(edit session, edit shown, canvas, seconds) }
   }
 }
 
-fn use_tool(seconds: F32) {
-  if controls.hold(seconds) is some(at) { keeper.hold(controls.tool, at, seconds) }
+fn play_frame(
+  edit session: Session,
+  edit picture: Picture,
+  canvas: HTMLCanvasElement,
+  seconds: F32,
+) {
+  graphics.resize_to_display(canvas)
+  controls.resize(F64(canvas.client_width), F64(canvas.client_height))
+  if keeper.is_keeping and not hill_menu.is_asking {
+    use_tool(edit session, seconds)
+    session.pass(seconds * controls.pace.speed, world => picture.record(world))
+    if controls.pace != :paused { keeper.note_time_passing() }
+  } else {
+    _ = controls.take_press()
+  }
+
+  keep_up_with(session, seconds)
+  picture.draw(canvas, session.world, session.unspent, controls.camera.view(), rings(session))
+}
+
+fn use_tool(edit session: Session, seconds: F32) {
+  if controls.hold(seconds) is some(at) {
+    session.hold(controls.tool, at, seconds)
+    keeper.note_tool_use()
+  }
+
   at = controls.take_press() else return
-  if controls.tool != :look { return keeper.press(controls.tool, at) }
-  session = keeper.session else return
+  if controls.tool != :look {
+    session.press(controls.tool, at)
+    return keeper.note_tool_use()
+  }
+
   if session.child_near(at) is some(number) { controls.follow(number) } else { controls.let_go() }
 }
 

@@ -25,7 +25,7 @@ pub view HillMenu() {
       <menus.MenuItem disabled={not keeper.is_keeping} on.click={replace_hill(:new)}>
         "New hill"
       </menus.MenuItem>
-      <menus.MenuItem on.click={download()}>"Download"</menus.MenuItem>
+      <menus.MenuItem on.click={await download()}>"Download"</menus.MenuItem>
       <menus.MenuItem disabled={not keeper.is_keeping} on.click={await choose_file()}>
         "Open"
       </menus.MenuItem>
@@ -51,7 +51,7 @@ fn choose_file() {
 }
 
 fn download() {
-  save = keeper.present() else return
+  save = await keeper.present()
   name = "hill-day-{day.number(save.session.world.tick)}.hill"
   Files.download(Files.from_bytes(name, hill_file.content_type, hill_file.write(save)))
 }
@@ -92,10 +92,10 @@ table refusal(found: keeper.Finding) -> Str {
 
 fn agrees(title: Str, accept: Str) -> Bool {
   if not keeper.is_keeping { return false }
-  today = day.number((keeper.session else return false).world.tick)
   also = if keeper.may_replace_save { "" } else { ", along with any that the browser has saved" }
   @is_asking = true
   on_exit(() => @is_asking = false)
+  today = day.number((await keeper.present()).session.world.tick)
   detail = "The hill that's here now, on Day {today}, will be lost{also}."
   await dialog.confirm(title, detail: detail, accept: accept, is_destructive: true)
 }

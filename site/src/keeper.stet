@@ -1,15 +1,15 @@
-// The hill that's on the page, and its save in the browser.
+// Keeps the page's hill saved in the browser. The hill itself is a local of the task that plays it,
+// since a var that large would be copied in every frame. That task takes it from here, and hands
+// over a snapshot when one is wanted.
 import runs
-import shading { Vec2 }
 import tab
 import worker
 import widgets/toasts
-import ./controls { Tool }
+import ./controls
 import ./hill_file { Flaw, Save }
 import ./session { Session }
 import ./soundness { is_sound }
 import ./tab_lock
-import ./world { World }
 
 const save_key = "hill"
 
@@ -18,9 +18,6 @@ const routine_wait = 5s
 
 // A run of quick presses is saved once, this long after the last of them.
 const settling_time = 500ms
-
-// The session outlasts any one GPU, so the hill remembers even if its picture is lost.
-pub var session: Session? = none
 
 // This goes up whenever one hill takes another's place.
 pub var hills_shown = 0
@@ -38,25 +35,52 @@ var has_changed = false
 var is_urgent = false
 var tool_uses = 0
 
-// Only these three move the hill on, so no change to it goes unsaved.
-pub fn pass(seconds: F32, after_tick: fn(World)) {
-  if edit @session is some(session) { session.pass(seconds, after_tick) }
-  if seconds > 0 { @has_changed = true }
+// A hill that's about to take the present one's place.
+var arriving: Session? = none
+
+var snapshot: Save? = none
+var is_snapshot_wanted = false
+
+// Waits for a hill to play.
+pub fn next_hill() -> Session {
+  loop {
+    await until @arriving is not none
+    if @arriving.take() is some(session) { return session }
+  }
 }
 
-pub fn hold(tool: Tool, at: Vec2, seconds: F32) {
-  if edit @session is some(session) { session.hold(tool, at, seconds) }
-  @tool_uses += 1
+// Waits for the next frame, and returns its time. A hidden tab has no frames, so this doesn't wait
+// for one before it swaps in a new hill or takes a snapshot.
+pub fn next_frame(edit session: Session) -> F64 {
+  loop {
+    frame = await runs.race(
+      () => some(await Window.next_frame()),
+      () => {
+        await until @is_snapshot_wanted or @arriving is not none
+        none
+      },
+    )
+
+    if @arriving is not none { session = await next_hill() }
+    if @is_snapshot_wanted {
+      @snapshot = Save { session: copy session, is_paused: controls.pace == :paused }
+      @is_snapshot_wanted = false
+    }
+
+    if frame is some(time) { return time }
+  }
 }
 
-pub fn press(tool: Tool, at: Vec2) {
-  if edit @session is some(session) { session.press(tool, at) }
-  @tool_uses += 1
+// The hill as it is at this moment.
+pub fn present() -> Save {
+  @is_snapshot_wanted = true
+  await until not @is_snapshot_wanted
+  @snapshot else panic("a snapshot has just been taken")
 }
 
-pub fn present() -> Save? {
-  Save { session: try @session, is_paused: controls.pace == :paused }
-}
+pub fn note_time_passing() { @has_changed = true }
+
+pub fn note_tool_use() { @tool_uses += 1 }
 
 // The viewer has agreed to lose the present hill, and whatever is saved.
 pub fn adopt(take save: Save) {
@@ -66,7 +90,7 @@ pub fn adopt(take save: Save) {
 
 fn show(take save: Save) {
   controls.begin_afresh(if save.is_paused { :paused } else { :normal })
-  @session = save.session
+  @arriving = save.session
   @hills_shown += 1
 }
 
@@ -114,7 +138,7 @@ fn take_up_save() {
       show(first_hill())
     }
     // A tab that's going on again keeps the hill that it has, if there's no other to be had.
-    :missing | :unavailable => if @session is none { show(first_hill()) }
+    :missing | :unavailable => if @hills_shown == 0 { show(first_hill()) }
   }
 }
 
@@ -163,11 +187,11 @@ fn save() -> Bool {
     @may_replace_save = true
   }
 
-  snapshot = present() else return false
+  hill = await present()
 
   // A worker spares the picture a stutter. A hidden tab has no picture, and may be about to close.
-  from_worker = if tab.visible { await worker.run(() => packed(snapshot)) } else { none }
-  contents = (from_worker else packed(snapshot)) else return false
+  from_worker = if tab.visible { await worker.run(() => packed(hill)) } else { none }
+  contents = (from_worker else packed(hill)) else return false
   await Storage.set_file(save_key, Files.from_bytes(save_key, hill_file.content_type, contents))
 }
 

@@ -1,5 +1,6 @@
 import shading { Vec2, vec2 }
 import test_tabs { BrowserTab, css, open_blank_tab, role, wait }
+import ./controls { Tool }
 import ./day
 import ./draw/tracks { print_place }
 import ./hill
