@@ -16,11 +16,11 @@ Scroll or pinch to zoom. With the focus on the picture, the arrows, + and - move
 
     stet run     # serves it at http://127.0.0.1:8080, for a browser that has WebGPU
     stet prove   # proves the claims
-    stet test    # runs the tests, of which those that look at the picture take about twenty minutes
+    stet test    # runs the tests, of which those that look at the picture take about half an hour
 
 ## Keeping a hill
 
-The hill saves itself in the browser: every 5 seconds while it's changing, half a second after a pause or the last use of a tool, and when the tab is hidden. Opening the page goes on from the last save, and no time passes while it's closed. A paused hill opens paused, and any other opens playing. The view, the tool and the followed child begin afresh.
+The hill saves itself in the browser: every 5 seconds while it's changing, half a second after a pause or the last use of a tool, and when the tab is hidden. Opening the page goes on from the last save, and no time passes while it's closed. A paused hill opens paused, and any other opens playing. The view, the tool and the followed child begin afresh, as they do after New hill, Open and "Go on here". The thin lines behind sleds are lost, so the grooves look a little darker until they're ridden again. Boot prints are drawn afresh, one to each trodden cell.
 
 | Hill menu | |
 |-|-|
@@ -35,22 +35,33 @@ New hill and Open ask first, naming the day that would be lost, and the hill sta
 - **If the browser won't hand over its save,** that may still be a good one. So a fresh hill plays unsaved, until the viewer agrees to replace the save or it turns out that there's no good one.
 - **With two tabs,** the one opened last keeps the hill. The other stands still, saves nothing, and offers only Download and "Go on here". That takes up the latest save and stops the other tab in turn. If there's no save to take up, it goes on with the hill that it has.
 
+**A save is 1.1 MB** with 1,250 children on the hill, and 1.2 MB on Day 60. It's on the disk about 45 ms after it begins. A worker writes the bytes, so the page's own thread spends about 8 ms handing the hill over, and 3 ms later on storing the result. A tick takes about 4 ms there. Download and a hidden tab do it all on the page's thread, in about 35 ms. These times are from Chromium on a four-core server with no GPU.
+
 ## Limits
 
 - Sleds pass through children. They steer around the lone pines, but nothing stops them there.
 - A sled that's in the air goes on through the cocoa stand, as does one that the stand is dropped on.
 - The stand doesn't stop children on foot. Most go around it, but some cut through with their sleds in tow, and a line stands inside it if it's put just behind a start.
 - If a tab saves in the same instant that another takes over, the other may go on from the save before that one, and then replace it.
+- A browser may drop the save that begins as a tab is closed or reloaded, and then the one before it opens. It may also clear a site's storage by itself, so download a hill that matters.
 
 ## The rules, and what's proved
 
 A claim about "any tick or tool" is on every method of `World`, including any that's added later. rules.stet has those that are about the children. No proof says that a call doesn't panic.
 
-**A reopened hill is the very hill that was saved,** and goes on just as it would have.
+**A reopened hill is the very hill that was saved** (hill_file.stet, soundness.stet). A file has all of the world, down to its dice and its routes. A hill is *sound* if its places, speeds, times and counts are ones that could have come about. It's proved that:
+- The file of a sound hill reads back as that hill, to the last bit of each number.
+- The bytes that are packed for the browser's save read back as the hill that they were packed from. There are none just when it isn't sound, which is checked at every save.
 
-**Whatever is opened keeps the rules.** The snow adds up, every sled has exactly one child, and nobody is bound for a run that they believe is beyond their nerve.
+That a real hill is always sound is only tested, at every tick of days of meddling. So it is that a reopened hill goes on as it would have, for a whole day from each of four moments, and that the page saves and shows the right hill at the right time.
 
-**A good save is only replaced by a later one of the same hill,** unless the viewer has agreed.
+**Whatever is opened keeps the rules** (hill_file.stet). Each file is checked as it's read, and so is the browser's own save. It's proved that in any hill that passes:
+- The snow adds up, each child has their own sled, and no two have the same one.
+- Nobody has chosen a run that they believe is beyond their nerve, and each rider is on the run that they chose.
+
+That a child who is off the hill is refused, as are other impossible hills and damaged files, is only tested. The checksum finds accidents, and doesn't stop someone from making up a hill that keeps the rules.
+
+**A good save is only replaced by a later one of the same hill,** unless the viewer has agreed (keeper.stet, tab_lock.stet). It's proved that New hill and Open only replace the hill after a question has been answered yes, and the compiler checks that just one function writes the save. The rest is only tested: two tabs, a full browser, and one that won't hand over its save.
 
 **A child never chooses a run that they believe is beyond their nerve** (mind.stet). It's proved that:
 - At every moment, a child's chosen run looks no scarier to them than their nerve allows. So one who sees a bad ride on it backs out.
@@ -109,7 +120,7 @@ All of how a bump looks is only tested. bumps.tests measures mounds in the pictu
 
 This is only tested. swells.tests looks in the picture for both banks by day, dusk and night, and for something to see at places where drifts throw sleds. The lack of an outline and a shadow is measured only by day. On the CPU, tests try drifts of many depths, places and directions, and find none on a hill that's untouched for a week.
 
-**The grooves look like shining ice at every hour** (draw/ground.stet). They're blue by day, gold at dusk and blue again at night. In between, the color changes gently over the whole hill, by way of a soft tint. They're never gray, blotchy or hot pink. This is only tested, in the picture at every ten minutes from 11:00 to 18:00, and on the CPU at every minute.
+**The grooves look like shining ice at every hour** (draw/ground.stet). They're blue by day, gold at dusk and blue again at night. In between, the color changes gently over the whole hill, by way of a pale sea green. They're never gray, blotchy or hot pink. This is only tested, in the picture at every ten minutes from 11:00 to 19:00, and on the CPU at every minute.
 
 **Later children inherit the grooves and stairways** (world.tests). This is only tested. The slope leads any crowd much the same way, so the test takes two hills and looks just where their tracks differ. Newcomers at dusk spend over 3 times as long on their own hill's grooves as where the other's would be, and the next morning's children over 1.35 times. For stairways it's over twice, both times. On hills that are given new snow overnight, it's under 1.2, taking 24 mornings together. These figures are for one pair of hills, and vary with the pair.
 
@@ -120,6 +131,7 @@ It's proved that a ride never ends in the air. Apart from that and the stand, no
 It's all in site/src.
 - **The world** needs no GPU. Start with world.stet, then habits.stet for what a child does, ride.stet for the sleds and route.stet for how stairways arise.
 - **The picture** is in draw/, and starts at picture.stet. There are no images, since each shape is cut out of a quad by its shader.
-- **The page** is app.stet, with controls.stet, panels.stet and card.stet.
+- **The page** is app.stet, with controls.stet, panels.stet, card.stet and hill_menu.stet.
+- **Saving** is in keeper.stet. The world's types are saved types, so run `stet accept` after changing one, and commit saved/.
 
-The page uses Stet's look, icons, tooltips, shortcuts and gestures, and extra/zoomable's rules and buttons. It leaves out the `Zoomable` view, which enlarges markup, because the canvas has to be redrawn sharp at each zoom and a drag has to be free for the tools.
+The page uses Stet's look, icons, tooltips, shortcuts, menus, dialog, toasts and gestures, and extra/zoomable's rules and buttons. It leaves out the `Zoomable` view, which enlarges markup, because the canvas has to be redrawn sharp at each zoom and a drag has to be free for the tools. It leaves out uploads, since nothing is sent, and its `FileButton` would go when the menu closes. The two notices that last as long as their cause aren't toasts, since a toast can be dismissed.
