@@ -10,6 +10,7 @@ A coat shows its wearer's nerve, from blue for careful to red for bold. A start'
 | 2 | Bump | Click for a small bump, or hold for a big one. Sleds jump, swerve or spill, and those who see it think again. |
 | 3 | Flurry | Send a cloud to bury the tracks. A few in one place leave a drift, which throws sleds. |
 | 4 | Cocoa | Move the stand, and watch new paths wear in. Cocoa makes a child braver, and they stay longer. Put on a start, it closes that run. |
+| 8 | Rake | Hold it on a bump or a drift to rake that away. Two seconds gets rid of a bump, and a click does a fifth as much. |
 | 5, 6, 7 | | Pause, play, or hurry at five times the speed. |
 
 Scroll or pinch to zoom. With the focus on the picture, the arrows, + and - move the view and a ring, and Enter uses the tool in the ring. Zoom in for finer steps.
@@ -17,6 +18,15 @@ Scroll or pinch to zoom. With the focus on the picture, the arrows, + and - move
     stet run     # serves it at http://127.0.0.1:8080, for a browser that has WebGPU
     stet prove   # proves the claims
     stet test    # runs the tests, of which those that look at the picture take about half an hour
+
+## Raking
+
+The rake's ring reaches 13 units, and what's in it sinks to the level of untouched snow. Grooves and stairways keep their polish and steps, and level snow is left as it is, ruts and all. The rake works at the same rate whether the hill is paused or hurried.
+
+Raking never leaves a new mound, bank or hollow. A sharp cut at the ring's edge would, so:
+- **A bump** that's partly in the ring is left with a side no steeper than any bump's. One that's wholly outside stays. A bump's trench fills as the bump sinks, even where it's a little outside the ring.
+- **A drift** sinks outside the ring too, by as much as it takes for no bank to get steeper. So holding still on its top gets rid of it all, and a drift that's joined to it loses about the height of the join.
+- **No snow is lost.** What a trench doesn't take is scattered evenly over the whole hill, and packed so that it buries nothing. A drift of twelve flurries adds 3 units everywhere, where a night adds 5.
 
 ## Keeping a hill
 
