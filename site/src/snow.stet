@@ -18,6 +18,12 @@ pub data Cell { loose: Size, packed: Size, polish: Finish = 0, tread: Finish = 0
 
 pub fn Cell.units(self) -> Int { @loose + @packed }
 
+// Snow that nobody has been on has this much powder. Any more settles under its own weight.
+pub const deepest_powder = 12
+
+// Stepping by a large prime visits every cell in turn, so snow that's laid in this order is even.
+pub fn cell_in_turn(turn: Int) -> CellId { turn.floor_mod(cell_count) * 7919 % cell_count }
+
 pub type Snow {
   pub readonly cells: List<Cell>,
   pub readonly fallen: Int,
@@ -163,4 +169,62 @@ pub fn Snow.fade(edit self, at: CellId, share: Finish) {
 
   @cells[at].polish = @cells[at].polish * (full_finish - share) / full_finish
   @cells[at].tread = @cells[at].tread * (full_finish - share) / full_finish
+}
+
+// The rake's work on a cell: how much less of it counts as heaped, and the units that it loses.
+pub data Cut { at: CellId, heaped: Size = 0, units: Size }
+
+pub data Fill { at: CellId, units: Size }
+
+// Takes snow from some cells and gives it to others. Any that's left over is scattered on the whole
+// hill, from `turn` on, and any that's lacking is gathered in the same way. Returns how many cells
+// have had their turn. This is the only way that a bump is unmade.
+pub fn Snow.rake(edit self, cuts: [Cut], fills: [Fill], turn: Size) -> Size {
+  var carried = 0
+  for cut in cuts {
+    edit cell = @cells[cut.at]
+    flattened = min(cut.heaped, cell.heaped)
+    cell.heaped -= flattened
+    @heaped -= flattened
+    carried += cell.lift(cut.units)
+    cell.fluff()
+  }
+
+  lacking = max(fills.sum(fill => fill.units) - carried, 0)
+  for k in 0..min(lacking, cell_count) {
+    carried += @cells[cell_in_turn(turn + k)].lift((lacking - k).ceil_div(cell_count))
+  }
+
+  // Snow is laid packed, or it would bury the grooves and stairways.
+  for fill in fills {
+    laid = min(fill.units, carried)
+    @cells[fill.at].packed += laid
+    @cells[fill.at].fluff()
+    carried -= laid
+  }
+
+  if carried >= cell_count {
+    for edit cell in @cells { cell.packed += carried / cell_count }
+  }
+
+  for k in 0..carried % cell_count { @cells[cell_in_turn(turn + k)].packed += 1 }
+  (lacking + carried) % cell_count
+}
+
+// Takes up to `units` that aren't heaped, and returns how many. The powder on top is left for last,
+// apart from any that has yet to settle.
+fn Cell.lift(edit self, units: Size) -> Size {
+  lifted = min(units, @units() - @heaped)
+  loose = min(lifted, max(@loose - deepest_powder, max(lifted - @packed, 0)))
+  @loose -= loose
+  @packed -= lifted - loose
+  lifted
+}
+
+// The shovel packs the snow or scrapes it bare. Where there are no tracks, it gets its powder back.
+fn Cell.fluff(edit self) {
+  if @polish > 0 or @tread > 0 { return }
+  loosened = min(max(deepest_powder - @loose, 0), @packed)
+  @packed -= loosened
+  @loose += loosened
 }

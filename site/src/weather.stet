@@ -5,7 +5,7 @@ import shading { Vec2, direction, smoothstep, vec2 }
 import ./day { tick_seconds }
 import ./dice { Dice }
 import ./hill
-import ./snow { CellId, Snow, cell_count, columns }
+import ./snow { CellId, Snow, cell_count, columns, deepest_powder }
 
 pub const flurry_radius: F32 = 20
 const flurry_seconds: F32 = 7
@@ -59,9 +59,9 @@ pub fn Weather.step(edit self, tick: Size, edit ground: Snow, edit dice: Dice) {
 
   @flurries.retain(flurry => flurry.age < flurry_seconds)
 
-  // Stepping by a large prime visits every cell in turn, so the night's snow lies evenly.
+  // The night's snow lies evenly.
   for _ in 0..(snowfall(day.hour(tick)) * night_flakes).to_int_clamped() {
-    land(ground.fallen.floor_mod(cell_count) * 7919 % cell_count, edit ground)
+    land(snow.cell_in_turn(ground.fallen), edit ground)
   }
 
   for column in 0..columns { age(tick % snow.rows * columns + column, edit ground) }
@@ -93,5 +93,3 @@ fn age(cell: CellId, edit ground: Snow) {
   ground.fade(cell, 40)
   ground.pack(cell, max(ground.cells[cell].loose - deepest_powder, 0).ceil_div(2))
 }
-
-const deepest_powder = 12
