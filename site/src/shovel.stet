@@ -9,7 +9,7 @@ pub const bump_radius: F32 = 5
 pub const reach: F32 = 12
 
 // A bump's peak is heaped until it stands this many units above the snow that it's built from.
-const tallest = 115
+pub const tallest = 115
 
 // Snow that stands more than this many units above its surroundings, unheaped, is a drift.
 const least_drift = 40

@@ -18,6 +18,8 @@ pub data Cell { loose: Size, packed: Size, polish: Finish = 0, tread: Finish = 0
 
 pub fn Cell.units(self) -> Int { @loose + @packed }
 
+pub fn Cell.unheaped(self) -> Int { @units() - @heaped }
+
 // Snow that nobody has been on has this much powder. Any more settles under its own weight.
 pub const deepest_powder = 12
 
@@ -214,7 +216,7 @@ pub fn Snow.rake(edit self, cuts: [Cut], fills: [Fill], turn: Size) -> Size {
 // Takes up to `units` that aren't heaped, and returns how many. The powder on top is left for last,
 // apart from any that has yet to settle.
 fn Cell.lift(edit self, units: Size) -> Size {
-  lifted = min(units, @units() - @heaped)
+  lifted = min(units, @unheaped())
   loose = min(lifted, max(@loose - deepest_powder, max(lifted - @packed, 0)))
   @loose -= loose
   @packed -= lifted - loose

@@ -11,6 +11,7 @@ import ./history { History }
 import ./lines { Lines }
 import ./mind { RunId, run_count }
 import ./paths { Paths }
+import ./rake
 import ./rules
 import ./shovel
 import ./snow { Snow }
@@ -45,7 +46,7 @@ pub type World {
     rules.stand_is_solid(old @crowd.children, @crowd.children, @paths.stand)
   }
   claim every method { @snow.fallen >= old @snow.fallen }
-  claim every method except [heap_snow] { @snow.heaped == old @snow.heaped }
+  claim every method except [heap_snow, rake_snow] { @snow.heaped == old @snow.heaped }
   // The picture only redraws the snow when the revision changes.
   claim every pub method { identical(@snow, old @snow) or @revision > old @revision }
 
@@ -83,6 +84,13 @@ pub fn World.heap_snow(edit self, at: Vec2, seconds: F32) {
 
   shovel.heap(at, seconds, edit @snow, edit @dice)
   @revision += 1
+}
+
+pub fn World.rake_snow(edit self, at: Vec2, seconds: F32) {
+  // The revision also keeps the rake's place among the cells that it scatters snow on. So each
+  // stroke goes on from the last, and there's nothing more to save.
+  turns = rake.work(at, seconds, @revision, edit @snow, edit @dice)
+  @revision += max(turns, 1)
 }
 
 pub fn World.send_flurry(edit self, at: Vec2) { @weather.send_flurry(hill.confine(at)) }

@@ -1,0 +1,127 @@
+// Raking a bump away. It shrinks in proportion and keeps its shape, so no new slope is left.
+import shading { Vec2 }
+import ./dice { Dice }
+import ./hill
+import ./shovel
+import ./snow { Cell, CellId, Cut, Fill, Snow, columns }
+
+pub const reach: F32 = 13
+
+// A bump's peak sinks by this many units a second. One that's taller than the shovel's dome, as
+// on a drift's bank or in a pile of others, loses the difference ten times as fast.
+const sinking: F32 = 60
+
+// A bump's side and its trench's wall are about this steep, in units for each cell.
+const steepest_side = 30
+const steepest_wall = 10
+
+// Sleds carry a bump downhill, so its trench can lie this far from its middle.
+const trench_reach = shovel.reach + 4
+
+// Rakes at a place for some time. `turn` and the result are as for `Snow.rake`.
+pub fn work(center: Vec2, seconds: F32, turn: Size, edit ground: Snow, edit dice: Dice) -> Size {
+  level = level_of(ground)
+  mound = workable(center, reach, steepest_side, ground, cell => cell.heaped)
+  if mound.is_empty() { return 0 }
+  var cuts = mound_cuts(mound, seconds, level, ground, dice.roll())
+
+  // The trench fills by the share that the bump has lost, and the lumps that sleds have plowed up
+  // around it go down by the same.
+  middle = middle_of(mound)
+  heaped = cells_within(middle, trench_reach).sum(at => ground.cells[at].heaped)
+  share = F32(cuts.sum(cut => cut.heaped)) / F32(max(heaped, mound.sum(part => part.units)))
+  trench = workable(middle, trench_reach, steepest_wall, ground, cell => level - cell.units())
+  fills = trench.map(part => Fill { at: part.at, units: share_of(part.units, share, dice.roll()) })
+  for part in workable(
+    middle,
+    shovel.reach,
+    steepest_wall,
+    ground,
+    cell => cell.unheaped() - level,
+  ) {
+    cuts.push(Cut { at: part.at, units: share_of(part.units, share, dice.roll()) })
+  }
+
+  ground.rake(cuts, fills, turn)
+}
+
+// How deep untouched snow is. Only what falls on the whole hill reaches the top row of cells.
+fn level_of(ground: Snow) -> Int {
+  (ground.cells[..columns].sum(cell => cell.units()) + columns / 2) / columns
+}
+
+// The units of a bump or a hollow that the rake can get at in one cell.
+data Part { at: CellId, units: Size }
+
+// What can go of a bump or a hollow within a circle, where `measure` is a cell's part in it. If it
+// goes on beyond the circle, enough is left for a slope up to that.
+fn workable(
+  center: Vec2,
+  radius: F32,
+  steepest: Int,
+  ground: Snow,
+  measure: fn(Cell) -> Int,
+) -> List<Part> {
+  beyond = cells_within(center, radius + 1.5).filter(at => {
+    not is_within(at, center, radius) and measure(ground.cells[at]) > steepest
+  })
+
+  var parts = List<Part>()
+  for at in cells_within(center, radius) {
+    var kept = 0
+    for other in beyond {
+      drop = (hill.center_of(other) - hill.center_of(at)).length() * F32(steepest)
+      kept = max(kept, measure(ground.cells[other]) - drop.to_int_clamped())
+    }
+
+    units = measure(ground.cells[at]) - kept
+    if units > 0 { parts.push(Part { at, units }) }
+  }
+
+  parts
+}
+
+fn is_within(at: CellId, center: Vec2, radius: F32) -> Bool {
+  (hill.center_of(at) - center).length() <= radius
+}
+
+fn cells_within(center: Vec2, radius: F32) -> List<CellId> {
+  (first, last) = (hill.cell_at(center - radius), hill.cell_at(center + radius))
+  var found = List<CellId>()
+  for row in first / columns..=last / columns {
+    for column in first % columns..=last % columns {
+      at = row * columns + column
+      if is_within(at, center, radius) { found.push(at) }
+    }
+  }
+
+  found
+}
+
+fn middle_of(mound: [Part]) -> Vec2 {
+  var moment = Vec2.zero()
+  for part in mound { moment += hill.center_of(part.at) * F32(part.units) }
+  moment / F32(mound.sum(part => part.units))
+}
+
+// All the cells round with the same `luck`, which keeps the mound smooth.
+fn mound_cuts(mound: [Part], seconds: F32, level: Int, ground: Snow, luck: F32) -> List<Cut> {
+  peak = F32(mound.map(part => part.units).max() else panic("a mound has a cell"))
+  left = max(min(peak, F32(shovel.tallest)) - seconds * sinking, peak - seconds * sinking * 10)
+  share = 1 - left / peak
+
+  // A worn bump lies partly below the level, and no snow is taken from there.
+  mound.map(part => {
+    above = (ground.cells[part.at].units() - level).clamp(0, part.units)
+    Cut {
+      at: part.at,
+      heaped: share_of(part.units, share, luck),
+      units: share_of(above, share, luck),
+    }
+  })
+}
+
+// Snow moves in whole units, so `luck`, from 0 to 1, decides which way a share is rounded.
+fn share_of(units: Size, share: F32, luck: F32) -> Size {
+  (F32(units) * share + luck).to_int_clamped(0, units)
+}
