@@ -1,53 +1,65 @@
-// Raking a bump away. It shrinks in proportion and keeps its shape, so no new slope is left.
+// Raking a bump or a drift away. Each shrinks in proportion, so no new slope is left.
 import shading { Vec2 }
 import ./dice { Dice }
 import ./hill
+import ./relief { Relief, Slump }
 import ./shovel
 import ./snow { Cell, CellId, Cut, Fill, Snow, columns }
 
 pub const reach: F32 = 13
 
-// A bump's peak sinks by this many units a second. One that's taller than the shovel's dome, as
-// on a drift's bank or in a pile of others, loses the difference ten times as fast.
+// A bump's peak sinks by this many units a second. One that's taller than the shovel's dome, as on
+// a drift's bank or in a pile of others, loses the difference ten times as fast.
 const sinking: F32 = 60
+const drift_sinking: F32 = 100
 
-// A bump's side and its trench's wall are about this steep, in units for each cell.
+// The rake leaves slopes this steep at the edge of its work, in units for each cell. The shovel
+// leaves a bump's side as steep, and a trench's wall steeper.
 const steepest_side = 30
-const steepest_wall = 10
+const steepest_wall = 6
 
 // Sleds carry a bump downhill, so its trench can lie this far from its middle.
 const trench_reach = shovel.reach + 4
 
 // Rakes at a place for some time. `turn` and the result are as for `Snow.rake`.
-pub fn work(center: Vec2, seconds: F32, turn: Size, edit ground: Snow, edit dice: Dice) -> Size {
-  level = level_of(ground)
+pub fn work(
+  center: Vec2,
+  seconds: F32,
+  day_number: Int,
+  turn: Size,
+  edit ground: Snow,
+  edit dice: Dice,
+) -> Size {
+  level = relief.level_of(ground).round().to_int_clamped()
+  lie = Relief.of(ground, day_number)
+  slump = lie.slump(center, reach, seconds * drift_sinking)
   mound = workable(center, reach, steepest_side, ground, cell => cell.heaped)
-  if mound.is_empty() { return 0 }
-  var cuts = mound_cuts(mound, seconds, level, ground, dice.roll())
+  var cuts = List<Cut>(), fills = List<Fill>()
+  if slump is some(drift) { cuts = drift_cuts(center, drift, level, ground, dice.roll()) }
 
-  // The trench fills by the share that the bump has lost, and the lumps that sleds have plowed up
-  // around it go down by the same.
-  middle = middle_of(mound)
-  heaped = cells_within(middle, trench_reach).sum(at => ground.cells[at].heaped)
-  share = F32(cuts.sum(cut => cut.heaped)) / F32(max(heaped, mound.sum(part => part.units)))
-  trench = workable(middle, trench_reach, steepest_wall, ground, cell => level - cell.units())
-  fills = trench.map(part => Fill { at: part.at, units: share_of(part.units, share, dice.roll()) })
-  for part in workable(
-    middle,
-    shovel.reach,
-    steepest_wall,
-    ground,
-    cell => cell.unheaped() - level,
-  ) {
-    cuts.push(Cut { at: part.at, units: share_of(part.units, share, dice.roll()) })
+  if not mound.is_empty() {
+    cuts.extend(mound_cuts(mound, seconds, level, ground, dice.roll()))
+
+    // The trench fills by the share that the bump has lost.
+    middle = middle_of(mound)
+    heaped = cells_within(middle, trench_reach).sum(at => ground.cells[at].heaped)
+    share = F32(cuts.sum(cut => cut.heaped)) / F32(max(heaped, mound.sum(part => part.units)))
+    fills = trench_fills(middle, share, level, ground, edit dice)
+    if slump is none {
+      cuts.extend(lump_cuts(middle, share, level, ground, edit dice))
+    }
+  } else if lie.filling(center, reach, seconds * sinking) is some(share) {
+    // A trench stays as long as its bump does, but a pile of bumps can leave one behind.
+    if not has_bump_near(center, ground) {
+      fills = trench_fills(center, share, level, ground, edit dice)
+    }
   }
 
   ground.rake(cuts, fills, turn)
 }
 
-// How deep untouched snow is. Only what falls on the whole hill reaches the top row of cells.
-fn level_of(ground: Snow) -> Int {
-  (ground.cells[..columns].sum(cell => cell.units()) + columns / 2) / columns
+fn has_bump_near(center: Vec2, ground: Snow) -> Bool {
+  cells_within(center, trench_reach + shovel.reach).any(at => ground.cells[at].heaped > 5)
 }
 
 // The units of a bump or a hollow that the rake can get at in one cell.
@@ -119,6 +131,29 @@ fn mound_cuts(mound: [Part], seconds: F32, level: Int, ground: Snow, luck: F32) 
       units: share_of(above, share, luck),
     }
   })
+}
+
+// As on a mound, they all round with the same `luck`.
+fn drift_cuts(center: Vec2, slump: Slump, level: Int, ground: Snow, luck: F32) -> List<Cut> {
+  var cuts = List<Cut>()
+  for at in cells_within(center, slump.reach) {
+    above = max(ground.cells[at].unheaped() - level, 0)
+    units = share_of(above, slump.share_at(hill.center_of(at)), luck)
+    if units > 0 { cuts.push(Cut { at, units }) }
+  }
+
+  cuts
+}
+
+// Sleds plow up lumps around a bump, which would throw them once it has gone.
+fn lump_cuts(middle: Vec2, share: F32, level: Int, ground: Snow, edit dice: Dice) -> List<Cut> {
+  workable(middle, shovel.reach, steepest_wall, ground, cell => cell.unheaped() - level)
+    .map(part => Cut { at: part.at, units: share_of(part.units, share, dice.roll()) })
+}
+
+fn trench_fills(middle: Vec2, share: F32, level: Int, ground: Snow, edit dice: Dice) -> List<Fill> {
+  workable(middle, trench_reach, steepest_wall, ground, cell => level - cell.units())
+    .map(part => Fill { at: part.at, units: share_of(part.units, share, dice.roll()) })
 }
 
 // Snow moves in whole units, so `luck`, from 0 to 1, decides which way a share is rounded.

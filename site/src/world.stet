@@ -89,7 +89,7 @@ pub fn World.heap_snow(edit self, at: Vec2, seconds: F32) {
 pub fn World.rake_snow(edit self, at: Vec2, seconds: F32) {
   // The revision also keeps the rake's place among the cells that it scatters snow on. So each
   // stroke goes on from the last, and there's nothing more to save.
-  turns = rake.work(at, seconds, @revision, edit @snow, edit @dice)
+  turns = rake.work(at, seconds, day.number(@tick), @revision, edit @snow, edit @dice)
   @revision += max(turns, 1)
 }
 

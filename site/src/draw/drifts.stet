@@ -4,14 +4,10 @@ import gpu
 import graphics as g
 import shading { Rgb, Vec2, exp, rgb, rgba, smoothstep, vec2, white }
 import ../hill
+import ../relief { columns, mean_unheaped, rows, square_size }
 import ../snow { Snow }
 import ./light { Light }
 import ./snow_map { uv_of }
-
-// Swells are worked out on squares that are this many cells wide, which is too coarse for a rut.
-const square_size = 4
-const columns = snow.columns / square_size
-const rows = snow.rows / square_size
 
 // In units of snow for each cell, sleds and boots leave slopes well under this. Each flurry adds
 // about 1 to its drift's banks.
@@ -44,20 +40,6 @@ fn banks_of(ground: Snow) -> g.Grid<Vec2> {
 
   // Blurring again leaves even the deepest drift with no edge and a round crest.
   blurred(blurred(banks))
-}
-
-// This runs on the CPU for each frame, and a browser adds floats far faster than it does Ints.
-fn mean_unheaped(ground: Snow, square: Size) -> F32 {
-  first = (square / columns * snow.columns + square % columns) * square_size
-  var units = 0.0
-  for row in 0..square_size {
-    for column in 0..square_size {
-      cell = ground.cells[first + row * snow.columns + column]
-      units += F64(cell.loose) + F64(cell.packed) - F64(cell.heaped)
-    }
-  }
-
-  F32(units) / F32(square_size * square_size)
 }
 
 fn depth_at(depths: gpu.Buffer<F32>, x: Int, y: Int) -> F32 {

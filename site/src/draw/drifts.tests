@@ -20,7 +20,7 @@ fn drifted(places: [Vec2], flurries: Size) -> Snow {
 }
 
 // The bank on each square, row by row.
-fn all_banks(ground: Snow) -> List<Vec2> {
+pub fn all_banks(ground: Snow) -> List<Vec2> {
   banks = banks_of(ground)
   List.filled_by(columns * rows, square => banks.at(square % columns, square / columns))
 }
