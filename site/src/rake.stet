@@ -8,10 +8,11 @@ import ./snow { Cell, CellId, Cut, Fill, Snow, columns }
 
 pub const reach: F32 = 13
 
-// A bump's peak sinks by this many units a second. One that's taller than the shovel's dome, as on
-// a drift's bank or in a pile of others, loses the difference ten times as fast.
-const sinking: F32 = 60
-const drift_sinking: F32 = 100
+// The shovel's tallest dome takes this many seconds to rake away.
+const dome_seconds: F32 = 1.9
+
+// A drift sinks by this many units a second, and a trench that has no bump fills as fast.
+const sinking: F32 = 100
 
 // The rake leaves slopes this steep at the edge of its work, in units for each cell. The shovel
 // leaves a bump's side as steep, and a trench's wall steeper.
@@ -32,7 +33,7 @@ pub fn work(
 ) -> Size {
   level = relief.level_of(ground).round().to_int_clamped()
   lie = Relief.of(ground, day_number)
-  slump = lie.slump(center, reach, seconds * drift_sinking)
+  slump = lie.slump(center, reach, seconds * sinking)
   mound = workable(center, reach, steepest_side, ground, cell => cell.heaped)
   var cuts = List<Cut>(), fills = List<Fill>()
   if slump is some(drift) { cuts = drift_cuts(center, drift, level, ground, dice.roll()) }
@@ -119,8 +120,7 @@ fn middle_of(mound: [Part]) -> Vec2 {
 // All the cells round with the same `luck`, which keeps the mound smooth.
 fn mound_cuts(mound: [Part], seconds: F32, level: Int, ground: Snow, luck: F32) -> List<Cut> {
   peak = F32(mound.map(part => part.units).max() else panic("a mound has a cell"))
-  left = max(min(peak, F32(shovel.tallest)) - seconds * sinking, peak - seconds * sinking * 10)
-  share = 1 - left / peak
+  share = 1 - peak_after(peak, seconds) / peak
 
   // A worn bump lies partly below the level, and no snow is taken from there.
   mound.map(part => {
@@ -131,6 +131,15 @@ fn mound_cuts(mound: [Part], seconds: F32, level: Int, ground: Snow, luck: F32) 
       units: share_of(above, share, luck),
     }
   })
+}
+
+// A mound is drawn less than twice as tall for twice the snow, so its first units go the fastest,
+// and it's seen to sink evenly. One that's taller than the dome, as on a drift's bank or in a pile
+// of others, loses the difference in a moment.
+fn peak_after(peak: F32, seconds: F32) -> F32 {
+  dome = F32(shovel.tallest)
+  time_left = max(min(peak / dome, 1).pow(1 / 1.5) - seconds / dome_seconds, 0)
+  max(dome * time_left.pow(1.5), peak - seconds * 600)
 }
 
 // As on a mound, they all round with the same `luck`.

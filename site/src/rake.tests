@@ -82,15 +82,16 @@ test "a bump on fresh snow leaves fresh snow, at any frame rate and with a poor 
   }
 }
 
-test "each click lowers a bump by a fifth, and the fifth leaves nothing" {
+test "each click does a fifth of the work, and the fifth leaves nothing" {
   set_time_limit(2m)
   var world = hill_at("12:00")
   untouched = copy world.snow
   world.heap_snow(place, 2.25)
-  built = peak(world)
-  for left in reverse 1..5 {
+  var held = copy world
+  for _ in 0..4 {
     world.rake_snow(place, 0.4)
-    expect (peak(world) - built * left / 5).abs() <= built / 10
+    for _ in 0..4 { held.rake_snow(place, 0.1) }
+    expect peak(world) > 0 and (peak(world) - peak(held)).abs() <= 3
   }
 
   world.rake_snow(place, 0.4)
@@ -117,9 +118,11 @@ test "a bump sinks a little in each frame, and its trench fills as it does" {
   for _ in 0..120 {
     (was, depth) = (peak(world), extremes(world.snow).0)
     world.rake_snow(place, 1.0 / 60.0)
-    expect min(was, 1) <= was - peak(world) <= 2 and extremes(world.snow).0 <= depth + 1
+    expect 0 <= was - peak(world) <= 2 and extremes(world.snow).0 <= depth + 1
     if peak(world) > 80 { expect extremes(world.snow).0 >= 8 }
   }
+
+  expect peak(world) == 0
 }
 
 test "a bump that's outside the ring stays, and one that's partly in it gets no cliff" {
