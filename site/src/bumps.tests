@@ -65,7 +65,7 @@ fn relief_at(view: Viewing, at: Vec2, open: Int) -> Relief? {
 // The ticket's yardstick is a bump on bare snow at 13:00, whose shadow was 65 levels deep.
 fn Relief.is_mound(self) -> Bool { @whiter >= 5 and @sides >= 40 and @shadow > 65 }
 
-fn expect_mounds(view: Viewing, places: [Vec2]) {
+pub fn expect_mounds(view: Viewing, places: [Vec2]) {
   open = open_whiteness(view)
   reliefs = places.filter_map(at => relief_at(view, at, open))
   expect reliefs.filter(relief => not relief.is_mound()) == []
@@ -73,14 +73,14 @@ fn expect_mounds(view: Viewing, places: [Vec2]) {
 }
 
 // The colors on three rings around a place. They keep clear of the pointer's own ring.
-fn surroundings(view: Viewing, at: Vec2) -> List<TestColor> {
+pub fn surroundings(view: Viewing, at: Vec2) -> List<TestColor> {
   List.filled_by(
     36,
     k => view.color_at(at + direction(F32(k) * 0.524) * [F32(4), 7.2, 8.8][k / 12]),
   )
 }
 
-fn count_changed(before: [TestColor], after: [TestColor]) -> Int {
+pub fn count_changed(before: [TestColor], after: [TestColor]) -> Int {
   List
     .filled_by(before.size, k => (whiteness(after[k]) - whiteness(before[k])).abs())
     .count(change => change > 20)

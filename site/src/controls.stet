@@ -2,6 +2,7 @@
 import shading { Vec2 }
 import extra/gestures { Motion }
 import ./camera { Camera }
+import ./rake
 import ./shovel
 import ./weather
 
@@ -10,6 +11,7 @@ pub table Tool | label: Str | hint: Str {
   bump         | "Bump"     | "Press and hold on a run to heap up a bump."
   flurry       | "Flurry"   | "Press anywhere to bury the tracks in fresh snow."
   cocoa        | "Cocoa"    | "Press where the cocoa stand should go."
+  rake         | "Rake"     | "Press and hold on a bump or a drift to rake it away."
 }
 
 // How far from the pointer a tool's work goes.
@@ -19,6 +21,7 @@ pub fn Tool.reach(self) -> F32 {
     :bump => shovel.bump_radius + 1
     :flurry => weather.flurry_radius
     :cocoa => 7
+    :rake => rake.reach
   }
 }
 

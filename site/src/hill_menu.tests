@@ -90,7 +90,7 @@ test "the keyboard alone can begin a new hill, and the old one stands still whil
   set_time_limit(16m)
   view = viewing_of(lived_in(), is_paused: false)
   view.tab.focus(css("canvas"))
-  for _ in 0..8 { view.tab.press("tab") }
+  for _ in 0..9 { view.tab.press("tab") }
   expect view.tab.is_focused(role(:button, "Hill"))
   for _ in 0..2 { view.tab.press("enter") }
   wait(100ms)

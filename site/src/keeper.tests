@@ -25,7 +25,7 @@ pub fn heading_for(session: Session) -> List<Text> {
 }
 
 pub fn chosen(tab: BrowserTab) -> List<Text> {
-  ["Look", "Bump", "Flurry", "Cocoa", "Pause", "Play", "Hurry"]
+  ["Look", "Bump", "Flurry", "Cocoa", "Rake", "Pause", "Play", "Hurry"]
     .filter(label => tab.attribute(role(:button, label), "aria-pressed") == "true")
     .map(label => copy label)
 }
@@ -159,7 +159,7 @@ test "each tool's work is saved within 2 seconds, and so is going on from a paus
   set_time_limit(16m)
   var view = Viewing.open()
   view.play(20, pace: :paused, draws: false)
-  for tool in [Tool.bump, :flurry, :cocoa] {
+  for tool in [Tool.bump, :flurry, :cocoa, :rake] {
     view.use(tool, vec2(140, 110))
     wait(2s)
     expect saved_in(view.tab) == Save { session: view.twin, is_paused: true }

@@ -26,12 +26,13 @@ pub view Heading(tally: Tally) {
 
 pub type Order = use(Tool) | go(Pace)
 
-// Each tool's key is its place in the toolbar.
+// These are in the toolbar's order.
 pub live commands: List<Command<Order>> = [
   Command { id: Order.use(:look), label: Tool.look.label, keys: "1" },
   Command { id: Order.use(:bump), label: Tool.bump.label, keys: "2" },
   Command { id: Order.use(:flurry), label: Tool.flurry.label, keys: "3" },
   Command { id: Order.use(:cocoa), label: Tool.cocoa.label, keys: "4" },
+  Command { id: Order.use(:rake), label: Tool.rake.label, keys: "8" },
   Command { id: Order.go(:paused), label: Pace.paused.label, keys: "5" },
   Command { id: Order.go(:normal), label: Pace.normal.label, keys: "6" },
   Command { id: Order.go(:fast), label: Pace.fast.label, keys: "7" },
@@ -49,6 +50,7 @@ table icon_for(order: Order) -> icons.Drawing {
   :use(:bump)   => icons.shovel
   :use(:flurry) => icons.cloud_snow
   :use(:cocoa)  => icons.coffee
+  :use(:rake)   => icons.broom
   :go(:paused)  => icons.pause
   :go(:normal)  => icons.play
   :go(:fast)    => icons.fast_forward

@@ -54,5 +54,6 @@ pub fn Session.hold(edit self, tool: Tool, at: Vec2, seconds: F32) {
     :bump => @world.heap_snow(at, seconds)
     :flurry => @world.send_flurry(at)
     :cocoa => @world.move_stand(at)
+    :rake => @world.rake_snow(at, seconds)
   }
 }

@@ -21,7 +21,7 @@ const first_heap = 45
 
 // In `shape`, red is the mounds' height, and green is above 0 wherever one is close. `across` has
 // the heaped snow when it has only been smoothed along the rows.
-pub type Mounds { across: g.Texture, shape: g.Texture }
+pub type Mounds { across: g.Texture, shape: g.Texture, is_blank: Bool = true }
 
 pub fn Mounds.new() -> Mounds {
   Mounds {
@@ -30,8 +30,10 @@ pub fn Mounds.new() -> Mounds {
   }
 }
 
-pub fn Mounds.update(self, ground: Snow) {
-  if ground.heaped == 0 { return }
+pub fn Mounds.update(edit self, ground: Snow) {
+  // When the last bump has been raked away, this has to run once more.
+  if @is_blank and ground.heaped == 0 { return }
+  @is_blank = ground.heaped == 0
   heaped = gpu.Buffer.of(ground.cells.map(cell => F32(cell.heaped)))
   @across.fill((x, y) => {
     var sums = Vec3.zero()
