@@ -22,15 +22,18 @@ const steepest_wall = 6
 // Sleds carry a bump downhill, so its trench can lie this far from its middle.
 const trench_reach = shovel.reach + 4
 
-// Rakes at a place for some time. `turn` and the result are as for `Snow.rake`.
-pub fn work(
+pub data Stroke { cuts: List<Cut>, fills: List<Fill> }
+
+// Works out what raking at a place for some time does to the snow.
+pub fn stroke(
   center: Vec2,
   seconds: F32,
   day_number: Int,
-  turn: Size,
-  edit ground: Snow,
+  ground: Snow,
   edit dice: Dice,
-) -> Size {
+) -> Stroke {
+  claim every cut in result.cuts { cut.heaped == 0 or is_within(cut.at, center, reach) }
+
   level = relief.level_of(ground).round().to_int_clamped()
   lie = Relief.of(ground, day_number)
   slump = lie.slump(center, reach, seconds * sinking)
@@ -56,7 +59,7 @@ pub fn work(
     }
   }
 
-  ground.rake(cuts, fills, turn)
+  Stroke { cuts, fills }
 }
 
 fn has_bump_near(center: Vec2, ground: Snow) -> Bool {
@@ -75,6 +78,8 @@ fn workable(
   ground: Snow,
   measure: fn(Cell) -> Int,
 ) -> List<Part> {
+  claim every part in result { is_within(part.at, center, radius) }
+
   beyond = cells_within(center, radius + 1.5).filter(at => {
     not is_within(at, center, radius) and measure(ground.cells[at]) > steepest
   })
@@ -99,6 +104,8 @@ fn is_within(at: CellId, center: Vec2, radius: F32) -> Bool {
 }
 
 fn cells_within(center: Vec2, radius: F32) -> List<CellId> {
+  claim every at in result { is_within(at, center, radius) }
+
   (first, last) = (hill.cell_at(center - radius), hill.cell_at(center + radius))
   var found = List<CellId>()
   for row in first / columns..=last / columns {
@@ -119,6 +126,8 @@ fn middle_of(mound: [Part]) -> Vec2 {
 
 // All the cells round with the same `luck`, which keeps the mound smooth.
 fn mound_cuts(mound: [Part], seconds: F32, level: Int, ground: Snow, luck: F32) -> List<Cut> {
+  claim result.size == mound.size and every k, cut in result { cut.at == mound[k].at }
+
   peak = F32(mound.map(part => part.units).max() else panic("a mound has a cell"))
   share = 1 - peak_after(peak, seconds) / peak
 
@@ -144,6 +153,8 @@ fn peak_after(peak: F32, seconds: F32) -> F32 {
 
 // As on a mound, they all round with the same `luck`.
 fn drift_cuts(center: Vec2, slump: Slump, level: Int, ground: Snow, luck: F32) -> List<Cut> {
+  claim every cut in result { cut.heaped == 0 }
+
   var cuts = List<Cut>()
   for at in cells_within(center, slump.reach) {
     above = max(ground.cells[at].unheaped() - level, 0)
@@ -156,6 +167,8 @@ fn drift_cuts(center: Vec2, slump: Slump, level: Int, ground: Snow, luck: F32) -
 
 // Sleds plow up lumps around a bump, which would throw them once it has gone.
 fn lump_cuts(middle: Vec2, share: F32, level: Int, ground: Snow, edit dice: Dice) -> List<Cut> {
+  claim every cut in result { cut.heaped == 0 }
+
   workable(middle, shovel.reach, steepest_wall, ground, cell => cell.unheaped() - level)
     .map(part => Cut { at: part.at, units: share_of(part.units, share, dice.roll()) })
 }

@@ -202,10 +202,10 @@ pub fn build_drift(edit world: World, at: Vec2, flurries: Size) -> Vec2 {
 
 fn shows_no_drift(ground: Snow) -> Bool { all_banks(ground).all(bank => bank == Vec2.zero()) }
 
-type Stroke = held | once_across | zigzag | spiral
+type Drag = held | once_across | zigzag | spiral
 
 // Where the ring is, from a drift's middle, at each of ten seconds.
-fn Stroke.offset(self, time: F32) -> Vec2 {
+fn Drag.offset(self, time: F32) -> Vec2 {
   match self {
     :held => Vec2.zero()
     :once_across => vec2(time * 7 - 35, 0)
@@ -221,10 +221,10 @@ test "ten seconds get rid of a drift of twelve flurries, and sleds no longer spi
   middle = build_drift(edit world, vec2(117.5, 130), 12)
   expect extremes(world.snow).1 > 250 and spills_near(world, middle, 35, 60) > 25
 
-  for stroke in Stroke.all {
+  for drag in Drag.all {
     var raked = copy world
     for frame in 0..300 {
-      raked.rake_snow(middle + stroke.offset(F32(frame) / 30), 1.0 / 30.0)
+      raked.rake_snow(middle + drag.offset(F32(frame) / 30), 1.0 / 30.0)
     }
 
     expect shows_no_drift(raked.snow) and is_as_level(raked.snow, untouched)
@@ -296,7 +296,7 @@ test "dragging the ring over a pile of bumps fills a trench that was dug to the 
   for at in shovel.ringed(place) { world.heap_snow(at, 1) }
   expect extremes(world.snow).0 == 72
   for frame in 0..600 {
-    world.rake_snow(place + Stroke.spiral.offset(F32(frame % 300) / 30), 1.0 / 30.0)
+    world.rake_snow(place + Drag.spiral.offset(F32(frame % 300) / 30), 1.0 / 30.0)
   }
 
   expect world.snow.heaped == 0 and shows_no_drift(world.snow)

@@ -77,7 +77,8 @@ fn Relief.share_worked(self, height: F32, units: F32) -> F32 {
 // no hollow in the ring. Blurring spreads a hollow or a drift onto the snow beside it, so here and
 // below, a square has to be off the level both ways.
 pub fn Relief.filling(self, center: Vec2, radius: F32, units: F32) -> F32? {
-  depth = try squares_within(center, radius).map(square => -max(@sharp[square], @smooth[square])).max()
+  depth =
+    try squares_within(center, radius).map(square => -max(@sharp[square], @smooth[square])).max()
   if depth > @leeway { @share_worked(depth, units) } else { none }
 }
 
@@ -90,10 +91,13 @@ data Drop { square: Size, units: F32 }
 // ring, a drift follows by the same amount uphill and by the same share downhill. So no bank gets
 // steeper, and none turns to face the other way. This is none if there's no drift in the ring.
 pub fn Relief.slump(self, center: Vec2, radius: F32, units: F32) -> Slump? {
-  raked = squares_within(center, radius).filter(square => min(@sharp[square], @smooth[square]) > @leeway)
+  raked =
+    squares_within(center, radius).filter(square => min(@sharp[square], @smooth[square]) > @leeway)
   share = @share_worked(try raked.map(square => @smooth[square]).max(), units)
   var shares = List.filled(square_count, F32(0)), waiting = Heap<Drop>(), farthest: F32 = 0
-  for square in raked { waiting.push(Drop { square, units: @smooth[square] * share }, is_deeper) }
+  for square in raked {
+    waiting.push(Drop { square, units: @smooth[square] * share }, is_deeper)
+  }
 
   // A drop never grows as it spreads, so the first that reaches a square is its deepest.
   while waiting.pop(is_deeper) is some(drop) {
@@ -104,7 +108,10 @@ pub fn Relief.slump(self, center: Vec2, radius: F32, units: F32) -> Slump? {
     for (across, down) in [(-1, 0), (1, 0), (0, -1), (0, 1)] {
       next = beside(drop.square, across, down)
       if shares[next] > 0 or @smooth[next] <= @leeway / 3 { continue }
-      waiting.push(Drop { square: next, units: drop.units * min(@smooth[next] / height, 1) }, is_deeper)
+      waiting.push(
+        Drop { square: next, units: drop.units * min(@smooth[next] / height, 1) },
+        is_deeper,
+      )
     }
   }
 

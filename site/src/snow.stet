@@ -178,12 +178,41 @@ pub data Cut { at: CellId, heaped: Size = 0, units: Size }
 
 pub data Fill { at: CellId, units: Size }
 
+// No cell has gained heaped snow, and every groove and stairway is as it was, under no more powder.
+pub spec fn only_raked(before: Snow, after: Snow) -> Bool {
+  every at in 0..cell_count { is_raked_from(before.cells[at], after.cells[at]) }
+}
+
+spec fn is_raked_from(was: Cell, now: Cell) -> Bool {
+  now.heaped <= was.heaped
+    and now.polish == was.polish
+    and now.tread == was.tread
+    and (now.loose <= was.loose or was.polish + was.tread == 0)
+}
+
+// What a Snow claims, while some of its units are on the rake.
+spec fn adds_up(cells: [Cell], carried: Int, fallen: Int, heaped: Int) -> Bool {
+  carried >= 0
+    and cells.sum(cell => cell.loose + cell.packed) + carried == fallen
+    and cells.sum(cell => cell.heaped) == heaped
+    and every cell in cells { cell.heaped <= cell.loose + cell.packed }
+}
+
 // Takes snow from some cells and gives it to others. Any that's left over is scattered on the whole
 // hill, from `turn` on, and any that's lacking is gathered in the same way. Returns how many cells
 // have had their turn. This is the only way that a bump is unmade.
 pub fn Snow.rake(edit self, cuts: [Cut], fills: [Fill], turn: Size) -> Size {
+  claim @fallen == old @fallen and @heaped <= old @heaped
+  claim only_raked(old self, self)
+  claim every at in 0..cell_count {
+    @cells[at].heaped == (old @cells)[at].heaped
+      or any cut in cuts { cut.at == at and cut.heaped > 0 }
+  }
+
   var carried = 0
   for cut in cuts {
+    invariant adds_up(@cells, carried, @fallen, @heaped)
+
     edit cell = @cells[cut.at]
     flattened = min(cut.heaped, cell.heaped)
     cell.heaped -= flattened
@@ -194,23 +223,33 @@ pub fn Snow.rake(edit self, cuts: [Cut], fills: [Fill], turn: Size) -> Size {
 
   lacking = max(fills.sum(fill => fill.units) - carried, 0)
   for k in 0..min(lacking, cell_count) {
+    invariant adds_up(@cells, carried, @fallen, @heaped)
+
     carried += @cells[cell_in_turn(turn + k)].lift((lacking - k).ceil_div(cell_count))
   }
 
   // Snow is laid packed, or it would bury the grooves and stairways.
   for fill in fills {
+    invariant adds_up(@cells, carried, @fallen, @heaped)
+
     laid = min(fill.units, carried)
     @cells[fill.at].packed += laid
     @cells[fill.at].fluff()
     carried -= laid
   }
 
-  if carried >= cell_count {
-    for edit cell in @cells { cell.packed += carried / cell_count }
+  left_over = carried
+  for k in 0..min(left_over, cell_count) {
+    invariant adds_up(@cells, carried, @fallen, @heaped)
+    invariant if left_over <= cell_count { carried == left_over - k }
+    invariant k < cell_count or carried == 0
+
+    laid = carried.ceil_div(cell_count - k)
+    @cells[cell_in_turn(turn + k)].packed += laid
+    carried -= laid
   }
 
-  for k in 0..carried % cell_count { @cells[cell_in_turn(turn + k)].packed += 1 }
-  (lacking + carried) % cell_count
+  (lacking + left_over) % cell_count
 }
 
 // Takes up to `units` that aren't heaped, and returns how many. The powder on top is left for last,

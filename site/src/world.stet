@@ -87,9 +87,21 @@ pub fn World.heap_snow(edit self, at: Vec2, seconds: F32) {
 }
 
 pub fn World.rake_snow(edit self, at: Vec2, seconds: F32) {
+  // Raking neither adds snow to the hill nor takes any away, and it moves nobody.
+  claim @snow.cells.sum(cell => cell.loose + cell.packed)
+    == old @snow.cells.sum(cell => cell.loose + cell.packed)
+  claim identical(@crowd, old @crowd)
+  claim @snow.heaped <= old @snow.heaped and snow.only_raked(old @snow, @snow)
+
+  // Bumps that are outside the ring stay.
+  claim every id, cell in @snow.cells {
+    (hill.center_of(id) - at).length() <= 13 or cell.heaped == (old @snow.cells)[id].heaped
+  }
+
   // The revision also keeps the rake's place among the cells that it scatters snow on. So each
   // stroke goes on from the last, and there's nothing more to save.
-  turns = rake.work(at, seconds, day.number(@tick), @revision, edit @snow, edit @dice)
+  stroke = rake.stroke(at, seconds, day.number(@tick), @snow, edit @dice)
+  turns = @snow.rake(stroke.cuts, stroke.fills, @revision)
   @revision += max(turns, 1)
 }
 
