@@ -71,3 +71,10 @@ aside .inheritance { min-height: 2.4rem; line-height: 1.2rem; }
   .toasts { --toasts-inset: 15rem 0.75rem auto auto; }
   main:has(aside) header { display: none; }
 }
+
+/* Five tools only fit across a phone with each one's picture above its name. */
+@media (max-width: 500px) {
+  header { box-sizing: border-box; max-width: calc(100% - 1.5rem); }
+  .toasts { --toasts-inset: 16.25rem 0.75rem auto auto; }
+  .segmented[aria-label="Tool"] button { flex-direction: column; gap: 0; width: 3.6rem; height: auto; padding: 0.3rem 0 0.15rem; font-size: 0.85rem; }
+}

@@ -1,10 +1,12 @@
 import shading { vec2 }
 import test_tabs { BrowserTab, css, role, wait }
+import ./camera { Camera }
 import ./hill_file { file_of }
 import ./keeper {
   StubbornSaves, bad_files, not_read, chosen, heading, heading_for, not_saving, saved_in,
   session_at, viewing_of,
 }
+import ./raking { bumped, heaped_in, place }
 import ./tab_lock { standing_still }
 import ./viewing { Viewing, difference }
 import ./world { World }
@@ -109,14 +111,15 @@ test "the keyboard alone can begin a new hill, and the old one stands still whil
   expect view.tab.texts(css(".clock")) == ["Day 1, 9:00"]
 }
 
-// Each of these parts is wholly in a window that's 800 pixels tall, and clear of the others.
-fn expect_fit(tab: BrowserTab, parts: Str, width: Int = 390) {
+// Each of these parts is wholly in the window, and clear of the others.
+fn expect_fit(tab: BrowserTab, parts: Str) {
+  window = tab.bounding_box(css("canvas"))
   boxes = tab.bounding_boxes(css(parts))
   for index, box in boxes {
     expect box.x >= 0.0
-      and box.x + box.width <= F64(width)
+      and box.x + box.width <= window.width
       and box.y >= 0.0
-      and box.y + box.height <= 800.0
+      and box.y + box.height <= window.height
     expect not boxes[..index].any(other => other.overlaps(box))
   }
 }
@@ -125,7 +128,8 @@ test "a finger can begin a new hill on a phone, where everything fits" {
   set_time_limit(16m)
   tab = viewing_of(lived_in()).tab
   parts = "header, aside, .segmented, .hint, .notice, .toast"
-  tab.resize(390, 800)
+  (width, height) = each((390, 800), (320, 640))
+  tab.resize(width, height)
   wait(100ms)
   expect_fit(tab, parts)
   follow_someone(tab)
@@ -147,13 +151,57 @@ test "a finger can begin a new hill on a phone, where everything fits" {
   expect_fit(tab, parts)
 }
 
+test "a finger can reach every button on a small phone, and rake a bump away, but a pinch only zooms" {
+  set_time_limit(20m)
+  (width, height) = each((390, 800), (320, 640))
+  view = viewing_of(bumped())
+  tab = view.tab
+  tab.resize(width, height)
+  wait(100ms)
+  for (tool, pace) in [
+    ("Look", "Play"), ("Bump", "Hurry"), ("Flurry", "Play"), ("Cocoa", "Pause"), ("Rake", "Pause"),
+  ] {
+    for label in [tool, pace] { tab.tap(role(:button, label)) }
+    expect chosen(tab) == [tool, pace]
+    expect_fit(tab, "header, .hint, footer button")
+  }
+
+  expect not tab.overflows_horizontally(css("footer"))
+  var camera = Camera {}
+  camera.resize(F64(width), F64(height))
+  share = (place - camera.view().top_left) / camera.view().size
+  (x, y) = (F64(share.x) * camera.width, F64(share.y) * camera.height)
+  built = heaped_in(view)
+
+  tab.finger_down(css("canvas"), x - 10.0, y)
+  wait(100ms)
+  tab.finger_down(css("canvas"), x + 10.0, y, finger: 2)
+  tab.finger_move(css("canvas"), x - 40.0, y)
+  tab.finger_move(css("canvas"), x + 40.0, y, finger: 2)
+  wait(1s)
+  for finger in [1, 2] { tab.finger_up(finger: finger) }
+  expect heaped_in(view) == built > 0
+
+  // A wide window has the buttons that show how far it has zoomed. Reloading puts the view back.
+  tab.resize(1280, 800)
+  expect tab.is_disabled("Zoom in")
+  tab.resize(width, height)
+  tab.reload()
+  wait(300ms)
+  tab.tap(role(:button, "Rake"))
+  tab.finger_down(css("canvas"), x, y)
+  wait(2s)
+  tab.finger_up()
+  expect heaped_in(view) == 0
+}
+
 test "the toolbar has room for the menu at any width from a phone's up" {
   set_time_limit(16m)
   tab = viewing_of(lived_in()).tab
-  for width in [390, 480, 640, 700, 780, 860, 861, 920, 1000, 1280] {
+  for width in [320, 360, 390, 480, 500, 501, 640, 700, 780, 860, 861, 920, 1000, 1280] {
     tab.resize(width, 800)
     wait(100ms)
-    expect_fit(tab, "header, .segmented, .hint, .zoom button", width: width)
+    expect_fit(tab, "header, .segmented, .hint, .zoom button")
   }
 }
 
