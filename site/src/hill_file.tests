@@ -60,6 +60,26 @@ test "a reopened hill agrees in everything with one that was never closed, a who
   }
 }
 
+// Noon, with a bump and a flurry. The sizes and checksums here were taken before there was a rake,
+// so this is the very file that was saved or downloaded then.
+pub fn file_from_before_the_rake() -> List<u8> {
+  var session = Session.new(1)
+  pass_until(edit session, "12:00")
+  session.hold(:bump, vec2(185, 132), 2.25)
+  session.press(:flurry, vec2(117.5, 130))
+  file = file_of(session)
+  expect (file.size, crc.crc32(0, file)) == (1_112_653, 1_506_020_408)
+  file
+}
+
+test "a hill from before the rake goes on for a day just as it did then" {
+  set_time_limit(5m)
+  var session = read(file_from_before_the_rake()).session
+  for _ in 0..day.ticks_per_day { tick(edit session) }
+  later = file_of(session)
+  expect (later.size, crc.crc32(0, later)) == (1_110_565, 236_610_597)
+}
+
 test "a file says whether its hill was paused" {
   is_paused = each(false, true)
   expect read(write(Save { session: Session.new(1), is_paused })).is_paused == is_paused

@@ -1,10 +1,10 @@
 import shading { vec2 }
 import test_tabs { BrowserTab, css, role, wait }
 import ./camera { Camera }
-import ./hill_file { file_of }
+import ./hill_file { file_from_before_the_rake, file_of }
 import ./keeper {
-  StubbornSaves, bad_files, not_read, chosen, heading, heading_for, not_saving, saved_in,
-  session_at, viewing_of,
+  StubbornSaves, bad_files, not_read, chosen, heading, heading_for, not_saving, reload_with,
+  saved_in, session_at, viewing_of,
 }
 import ./raking { bumped, heaped_in, place }
 import ./tab_lock { standing_still }
@@ -232,6 +232,23 @@ test "a downloaded hill opens paused in another browser, once its viewer agrees"
   taker.tab.reload()
   wait(1s)
   expect heading(taker.tab) == heading_for(passed_on) and chosen(taker.tab) == ["Bump", "Pause"]
+}
+
+test "a hill from before the rake opens as it was, from a file or the browser, and can be raked" {
+  set_time_limit(16m)
+  file = file_from_before_the_rake()
+  var view = Viewing { ..Viewing.open(), twin: hill_file.read(file).session }
+  wait(300ms)
+  open_file(view.tab, file)
+  answer(view.tab, "Open")
+  expect heading(view.tab) == heading_for(view.twin) and saved_in(view.tab).session == view.twin
+  expect view.world().snow.heaped > 3000
+  view.hold(:rake, place, 20, draws: false)
+  expect heaped_in(view) == 0
+
+  reload_with(view.tab, file)
+  expect view.tab.count(css(".toast, .notice")) == 0
+  expect view.tab.texts(css(".clock")) == ["Day 1, 12:00"] and heaped_in(view) > 3000
 }
 
 test "a bad file is refused in a sentence and with no question, and the hill goes on" {

@@ -39,7 +39,7 @@ pub fn viewing_of(session: Session, is_paused: Bool = true) -> Viewing {
 }
 
 // The page is paused and has saved first, so that it has nothing to write over the file as it goes.
-fn reload_with(tab: BrowserTab, file: [u8]) {
+pub fn reload_with(tab: BrowserTab, file: [u8]) {
   tab.press("5")
   wait(2s)
   tab.store_file(save_key, file)
