@@ -24,9 +24,11 @@ Scroll or pinch to zoom. With the focus on the picture, the arrows, + and - move
 The rake's ring reaches 13 units, and what's in it sinks to the level of untouched snow. Grooves and stairways keep their polish and steps, and level snow is left as it is, ruts and all. The rake works at the same rate whether the hill is paused or hurried.
 
 Raking never leaves a new mound, bank or hollow. A sharp cut at the ring's edge would, so:
-- **A bump** that's partly in the ring is left with a side no steeper than any bump's. One that's wholly outside stays. A bump's trench fills as the bump sinks, even where it's a little outside the ring.
-- **A drift** sinks outside the ring too, by as much as it takes for no bank to get steeper. So holding still on its top gets rid of it all, and a drift that's joined to it loses about the height of the join.
+- **A bump** that's partly in the ring is left with a side no steeper than any bump's. One that's wholly outside stays, and so does its trench. A trench fills as its bump sinks, even where it's a little outside the ring.
+- **A drift** sinks outside the ring too, by as much as it takes to keep its banks from getting steeper. So holding still on its top gets rid of it all, in under 3 seconds for twelve flurries, and a drift that's joined to it loses about the height of the join.
 - **No snow is lost.** What a trench doesn't take is scattered evenly over the whole hill, and packed so that it buries nothing. A drift of twelve flurries adds 3 units everywhere, where a night adds 5.
+
+Raked snow with no tracks on it gets its powder back. Grooves that flurries have worn away don't return.
 
 ## Keeping a hill
 
@@ -52,6 +54,8 @@ New hill and Open ask first, naming the day that would be lost, and the hill sta
 - Sleds pass through children. They steer around the lone pines, but nothing stops them there.
 - A sled that's in the air goes on through the cocoa stand, as does one that the stand is dropped on.
 - The stand doesn't stop children on foot. Most go around it, but some cut through with their sleds in tow, and a line stands inside it if it's put just behind a start.
+- A sled that's on a bump or a drift when it's raked away in a pause drops from where it was, and may spill.
+- Where trenches overlap, raking one bump fills part of the other's trench, which changes its faint shading. A pile of bumps can leave a sliver of trench, as narrow as a rut, that the rake takes for one.
 - If a tab saves in the same instant that another takes over, the other may go on from the save before that one, and then replace it.
 - A browser may drop the save that begins as a tab is closed or reloaded, and then the one before it opens. It may also clear a site's storage by itself, so download a hill that matters.
 
@@ -106,7 +110,7 @@ The floor's size, that a hit is a spill, that others see it, and that no sled cu
 **Snow is pushed or packed in whole units without disappearing** (snow.stet). It's proved that:
 - The units on the hill always add up to those that have fallen, and no cell has fewer than none.
 - A push takes from one cell just what it gives to another, and packing keeps a cell's units.
-- Children and the shovel neither add nor remove any snow, and no tick or tool lowers the total.
+- Children, the shovel and the rake neither add nor remove any snow, and no tick or tool lowers the total.
 - Polishing raises a cell's polish up to a limit, and roughening lowers it.
 - A child who is riding never takes polish off a cell or adds boot prints, and any other child never does the opposite. The weather adds neither, and takes no snow from any cell.
 - A sliding sled piles snow no more than 6 units above the place that it takes it from.
@@ -116,7 +120,7 @@ That sleds and boots do leave their marks, and where, is only tested. So it is t
 **Every sled stays with exactly one child** (crowd.stet). It's proved that each child on the hill has the sled that they brought, that no two have the same one, and that those on the hill and those who have gone home add up to all who came. No tick or tool changes a child's sled, or takes away a child who wasn't on their way home. A sled has no place of its own, so even a spill can't leave one behind. That it's drawn on its child's rope is only tested.
 
 **A bump that the viewer has built can be seen, and no other snow looks like one** (snow.stet, draw/mounds.stet). A bump stands as a mound of clean snow with an outline, a lit side and a shadow, on any surface and at any hour. It takes no polish or steps in the picture, though sleds still feel them. A pine or the stand fades while there's a bump behind it. Each cell counts the snow that was heaped there, and mounds are drawn from that count alone. It's proved that:
-- A new hill has no heaped snow, and no tick or other tool changes the total of it.
+- A new hill has no heaped snow, and only the shovel and the rake change the total of it. The rake adds none to any cell.
 - Each unit that's shoveled onto a cell counts as heaped there, so the shovel raises no cell by more than it counts.
 - No cell counts more heaped snow than it has. A push carries no more of it than the snow that it moves, and the weather carries none.
 - Any tick or tool that changes the snow raises the revision, which is what tells the picture to draw it afresh.
@@ -130,6 +134,13 @@ All of how a bump looks is only tested. bumps.tests measures mounds in the pictu
 
 This is only tested. swells.tests looks in the picture for both banks by day, dusk and night, and for something to see at places where drifts throw sleds. The lack of an outline and a shadow is measured only by day. On the CPU, tests try drifts of many depths, places and directions, and find none on a hill that's untouched for a week.
 
+**Raking gets rid of a bump or a drift, and harms nothing else** (rake.stet, relief.stet). It's proved that:
+- It changes no cell's polish or boot prints, and adds no powder to a cell that has either.
+- Each cell outside the ring keeps all of its heaped snow, which is what a mound is drawn from.
+- It moves no child.
+
+That the rake does its job at all is only tested, and so is its rate. So it is that it leaves no new mound, bank or hollow, and that level snow is left alone. rake.tests tries new and worn bumps, piles of them and drifts, raked wholly or in part, and counts the spills afterward. raking.tests looks at the picture. That a hill from before the rake opens and goes on as it did is only tested, by its file's checksum then and a day later. Nothing new is saved.
+
 **The grooves look like shining ice at every hour** (draw/ground.stet). They're blue by day, gold at dusk and blue again at night. In between, the color changes gently over the whole hill, by way of a pale sea green. They're never gray, blotchy or hot pink. This is only tested, in the picture at every ten minutes from 11:00 to 19:00, and on the CPU at every minute.
 
 **Later children inherit the grooves and stairways** (world.tests). This is only tested. The slope leads any crowd much the same way, so the test takes two hills and looks just where their tracks differ. Newcomers at dusk spend over 3 times as long on their own hill's grooves as where the other's would be, and the next morning's children over 1.35 times. For stairways it's over twice, both times. On hills that are given new snow overnight, it's under 1.2, taking 24 mornings together. These figures are for one pair of hills, and vary with the pair.
@@ -139,7 +150,7 @@ It's proved that a ride never ends in the air. Apart from that and the stand, no
 ## The code
 
 It's all in site/src.
-- **The world** needs no GPU. Start with world.stet, then habits.stet for what a child does, ride.stet for the sleds and route.stet for how stairways arise.
+- **The world** needs no GPU. Start with world.stet, then habits.stet for what a child does, ride.stet for the sleds and route.stet for how stairways arise. The tools that move snow are shovel.stet and rake.stet.
 - **The picture** is in draw/, and starts at picture.stet. There are no images, since each shape is cut out of a quad by its shader.
 - **The page** is app.stet, with controls.stet, panels.stet, card.stet and hill_menu.stet.
 - **Saving** is in keeper.stet. The world's types are saved types, so run `stet accept` after changing one, and commit saved/.
