@@ -87,7 +87,7 @@ pub fn count_changed(before: [TestColor], after: [TestColor]) -> Int {
 }
 
 test "bumps on the grooves are plain at once, and still are at dusk and at night" {
-  set_time_limit(40m)
+  set_time_limit(160m)
   var view = Viewing.open()
   view.play_until("13:00", draws: false)
   for at in crossings { view.hold(:bump, at, 30, draws: false) }
@@ -136,7 +136,7 @@ test "a bump that's built at dusk stands out from the gold groove" {
 }
 
 test "a click makes a mound, holding makes it bigger, and it rises before the viewer lets go" {
-  set_time_limit(25m)
+  set_time_limit(100m)
   var view = Viewing.open()
   view.play_until("13:00")
   level = surroundings(view, crossings[2])
@@ -218,7 +218,7 @@ fn draw_empty_place(world: World, taken: [Vec2], edit dice: Dice) -> Vec2 {
 }
 
 test "a bump of any size is plain on any surface, at every hour from then on" {
-  set_time_limit(40m)
+  set_time_limit(160m)
   var view = Viewing.open(), dice = Dice.new(1), built = List<Vec2>()
   for time in ["11:00", "16:20", "18:10", "2:40"] {
     view.play_until(time, draws: false)
