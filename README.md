@@ -55,19 +55,24 @@ New hill and Open ask first, naming the day that would be lost, and the hill sta
 - A sled that's in the air goes on through the cocoa stand, as does one that the stand is dropped on.
 - The stand doesn't stop children on foot. Most go around it, but some cut through with their sleds in tow, and a line stands inside it if it's put just behind a start.
 - A sled that's on a bump or a drift when it's raked away in a pause drops from where it was, and may spill.
-- Where trenches overlap, raking one bump fills part of the other's trench, which changes its faint shading. A pile of bumps can leave a sliver of trench, as narrow as a rut, that the rake takes for one.
+- Where trenches overlap, raking one bump fills part of the other's trench, which changes its faint shading.
+- Raking bumps that touch, even just two, can leave a strip of trench that's hard to see and makes sleds jump. That's a bug, which is in REVIEWS.md.
+- Enter works where the keys last aimed, or at the middle of the view, even while the ring is at the mouse. That bug is in REVIEWS.md too.
+- If saving has been failing, "Go on here" goes back to the last good save without asking, so download the hill first.
 - If a tab saves in the same instant that another takes over, the other may go on from the save before that one, and then replace it.
 - A browser may drop the save that begins as a tab is closed or reloaded, and then the one before it opens. It may also clear a site's storage by itself, so download a hill that matters.
 
 ## The rules, and what's proved
 
-A claim about "any tick or tool" is on every method of `World`, including any that's added later. rules.stet has those that are about the children. No proof says that a call doesn't panic.
+A *tick* is one step of the world, a thirtieth of a second. What's proved of "any tick or tool" holds for every method of `World`, including any that's added later, and rules.stet has the claims about the children.
+
+No proof covers the pointer, the keys or the picture. So it's only tested that a press uses the right tool in the right place, and that the page shows the world as it is. Nor does any proof rule out a panic.
 
 **A reopened hill is the very hill that was saved** (hill_file.stet, soundness.stet). A file has all of the world, down to its dice and its routes. A hill is *sound* if its places, speeds, times and counts are ones that could have come about. It's proved that:
 - The file of a sound hill reads back as that hill, to the last bit of each number.
-- The bytes that are packed for the browser's save read back as the hill that they were packed from. There are none just when it isn't sound, which is checked at every save.
+- The same goes for the browser's own save. The hill is checked each time, and is made ready to save exactly when it's sound.
 
-That a real hill is always sound is only tested, at every tick of days of meddling. So it is that a reopened hill goes on as it would have, for a whole day from each of four moments, and that the page saves and shows the right hill at the right time.
+The rest is only tested: that a real hill is always sound, that a reopened one goes on as it would have, and that the page saves the right hill at the right time. Tests check every tick of days of meddling, and play a whole day on from each of four saves.
 
 **Whatever is opened keeps the rules** (hill_file.stet). Each file is checked as it's read, and so is the browser's own save. It's proved that in any hill that passes:
 - The snow adds up, each child has their own sled, and no two have the same one.
@@ -75,7 +80,7 @@ That a real hill is always sound is only tested, at every tick of days of meddli
 
 That a child who is off the hill is refused, as are other impossible hills and damaged files, is only tested. The checksum finds accidents, and doesn't stop someone from making up a hill that keeps the rules.
 
-**A good save is only replaced by a later one of the same hill,** unless the viewer has agreed (keeper.stet, tab_lock.stet). It's proved that New hill and Open only replace the hill after a question has been answered yes, and the compiler checks that just one function writes the save. The rest is only tested: two tabs, a full browser, and one that won't hand over its save.
+**A good save is only replaced by a later one of the same hill,** unless the viewer has agreed (keeper.stet, tab_lock.stet). It's proved that New hill and Open only replace the hill after a question has been answered yes, and the compiler checks that just one function writes the save. Which hill it writes is only tested, with two tabs, a full browser, and one that won't hand over its save. A save that's found to be damaged is replaced without a question.
 
 **A child never chooses a run that they believe is beyond their nerve** (mind.stet). It's proved that:
 - At every moment, a child's chosen run looks no scarier to them than their nerve allows. So one who sees a bad ride on it backs out.
@@ -94,7 +99,7 @@ How scary a ride looks, who sees it, that anyone does, and how fun, the wait and
 - Someone who is on a start is in the way of that run, and of no other.
 - From 18:30 until morning, no tick leaves a child climbing or in line. That they then get home is only tested.
 
-How much more ground counts as in the way, how much the stand covers, what counts as the head of the line, that children leave a closed run, and that the flags agree, are only tested. So it is that lines are served in order, and that nobody waits at a clear start. Those two are checked at each tick of whole days, with the stand and bumps at the starts.
+The distances are only tested: how near a child or the stand has to be to block a start, and where the head of the line is. It's also only tested that children leave a closed run, that the flags agree, that lines are served in order, and that nobody waits at a clear start. The last two are checked at each tick of whole days, with the stand and bumps at the starts.
 
 **A slow line puts children off, as a long one does** (lines.stet, habits.stet). They reckon a second for each child ahead, or as long as the line has now stood still. After 30 seconds in one line, a child who dares another open run leaves for one. Until they've had a ride, they only go back if they dare no other open run. One who dares no other goes on waiting. It's proved that:
 - A child who has been in one line for 30 seconds, and dares another run that the stand hasn't closed, leaves it in the next tick. They set out for such a run, unless it's time to go home.
@@ -103,7 +108,7 @@ How much more ground counts as in the way, how much the stand covers, what count
 That they get to the other run without turning back, that the rest go on waiting, and that a slow line stays short, are only tested.
 
 **The cocoa stand is solid to sleds** (cocoa_stand.stet). Its floor is 10 units wide and 6 deep. A rider who can't steer clear spills against it and bounces off, and that counts as any spill does. It's proved that:
-- No tick or tool takes a child who is riding or tumbling from outside that floor to inside it, unless they're in the air both before and after.
+- A child who is riding or tumbling never moves onto that floor from outside, unless they're in the air both before and after. The viewer can still drop the stand on them.
 
 The floor's size, that a hit is a spill, that others see it, and that no sled cuts a corner between ticks, are only tested.
 
@@ -115,7 +120,7 @@ The floor's size, that a hit is a spill, that others see it, and that no sled cu
 - A child who is riding never takes polish off a cell or adds boot prints, and any other child never does the opposite. The weather adds neither, and takes no snow from any cell.
 - A sliding sled piles snow no more than 6 units above the place that it takes it from.
 
-That sleds and boots do leave their marks, and where, is only tested. So it is that banks stay low from day to day, on a whole hill for a week and on single runs for a month.
+It's only tested that sleds and boots do leave their marks, in the right places, and that banks stay low from day to day. Tests watch the banks on a whole hill for a week, and on single runs for a month.
 
 **Every sled stays with exactly one child** (crowd.stet). It's proved that each child on the hill has the sled that they brought, that no two have the same one, and that those on the hill and those who have gone home add up to all who came. No tick or tool changes a child's sled, or takes away a child who wasn't on their way home. A sled has no place of its own, so even a spill can't leave one behind. That it's drawn on its child's rope is only tested.
 
@@ -126,7 +131,7 @@ That sleds and boots do leave their marks, and where, is only tested. So it is t
 - Any tick or tool that changes the snow raises the revision, which is what tells the picture to draw it afresh.
 - Building a bump neither adds snow to the hill nor takes any away.
 
-That the heaped snow stays where sleds feel the bump is only tested, and for crowded bumps it's only nearly so. The shovel digs a trench, which can reach the ground, and a mound's shape takes no account of that. So a mound's edge can lie below the untouched snow, while it stands above the trench. Of the pairs of nearby cells where one has over 15 heaped units more than the other, tests ask that a sled feels at least 95% the same way round. They try a ringed bump, piles of bumps and a day of meddling. Others wear bumps down with thousands of rides, and check that each cell's snow rises with its count.
+That a mound is drawn where sleds feel the bump is only tested, and for crowded bumps it's only nearly so. A mound's shape ignores the shovel's trench, which can reach the ground, so its edge may really lie below the untouched snow. Tests take pairs of nearby cells that differ by over 15 heaped units, and ask that in 95% of them the one that's drawn higher also feels higher. They try a ringed bump, piles of bumps and a day of meddling. Others wear bumps down with thousands of rides, and check that each cell's snow rises with its count.
 
 All of how a bump looks is only tested. bumps.tests measures mounds in the picture on grooves, stairways, bare snow and a drift, from morning to the next dawn, and looks for false ones on an untouched hill. The outline is measured only by day, on bare snow and on a drift. Children are drawn over a mound, so a thick crowd can cover part of one.
 
@@ -134,18 +139,18 @@ All of how a bump looks is only tested. bumps.tests measures mounds in the pictu
 
 This is only tested. swells.tests looks in the picture for both banks by day, dusk and night, and for something to see at places where drifts throw sleds. The lack of an outline and a shadow is measured only by day. On the CPU, tests try drifts of many depths, places and directions, and find none on a hill that's untouched for a week.
 
-**Raking gets rid of a bump or a drift, and harms nothing else** (rake.stet, relief.stet). It's proved that:
+**Raking gets rid of a bump or a drift, and keeps the tracks and the bumps outside the ring** (rake.stet, relief.stet). It's proved that:
 - It changes no cell's polish or boot prints, and adds no powder to a cell that has either.
 - Each cell outside the ring keeps all of its heaped snow, which is what a mound is drawn from.
 - It moves no child.
 
-That the rake does its job at all is only tested, and so is its rate. So it is that it leaves no new mound, bank or hollow, and that level snow is left alone. rake.tests tries new and worn bumps, piles of them and drifts, raked wholly or in part, and counts the spills afterward. raking.tests looks at the picture. That a hill from before the rake opens and goes on as it did is only tested, by its file's checksum then and a day later. Nothing new is saved.
+No proof says where the rest of the snow ends up, inside the ring or outside it, and a drift does sink outside. So it's only tested that the rake does its job, at the right rate, and leaves no new mound, bank or hollow. Bumps that touch can leave some trench, as Limits says. That level snow is left alone is tested up to Day 4, and by Day 60 the rake fills some deep ruts. rake.tests tries new and worn bumps, piles of them and drifts, raked wholly or in part, and counts the spills afterward. raking.tests looks at the picture. That a hill from before the rake opens and goes on as it did is only tested, by its file's checksum then and a day later. Nothing new is saved.
 
 **The grooves look like shining ice at every hour** (draw/ground.stet). They're blue by day, gold at dusk and blue again at night. In between, the color changes gently over the whole hill, by way of a pale sea green. They're never gray, blotchy or hot pink. This is only tested, in the picture at every ten minutes from 11:00 to 19:00, and on the CPU at every minute.
 
 **Later children inherit the grooves and stairways** (world.tests). This is only tested. The slope leads any crowd much the same way, so the test takes two hills and looks just where their tracks differ. Newcomers at dusk spend over 3 times as long on their own hill's grooves as where the other's would be, and the next morning's children over 1.35 times. For stairways it's over twice, both times. On hills that are given new snow overnight, it's under 1.2, taking 24 mornings together. These figures are for one pair of hills, and vary with the pair.
 
-It's proved that a ride never ends in the air. Apart from that and the stand, nothing is proved about motion, routes or the picture. Tests play whole days, and check that grooves and stairways form and stay apart, that bold and careful children end up on different runs, and that everyone gets home even if the viewer meddles. Others open the page on a GPU, and look for the children, sleds, tracks, grooves, paths, flags, spray, lanterns, moon, stars, scenery and each tool's work where a second copy of the world says that they should be. The moon and stars are looked for at dusk, and the rest of the night, with its falling flakes, is tested by running the picture's code on the CPU. The picture tests run on a software GPU, so the frame rate on a real one hasn't been measured.
+It's proved that a ride never ends in the air. Apart from that and the stand, nothing is proved about motion or routes. Tests play whole days, and check that grooves and stairways form and stay apart, that bold and careful children end up on different runs, and that everyone gets home even if the viewer meddles. Others open the page on a GPU, and look for the children, sleds, tracks, grooves, paths, flags, spray, lanterns, moon, stars, scenery and each tool's work where a second copy of the world says that they should be. The moon and stars are looked for at dusk, and the rest of the night, with its falling flakes, is tested by running the picture's code on the CPU. The picture tests run on a software GPU, so the frame rate on a real one hasn't been measured.
 
 ## The code
 
